@@ -1,0 +1,104 @@
+// An effect is a list of timed poses, which is read from a CSV file.
+import csv
+import ./input { Mistake, Seconds }
+import ./pose { Pose }
+
+pub data Keyframe { time: Seconds, pose: Pose }
+
+pub type Effect { keyframes: List<Keyframe> }
+  where keyframes.size >= 2,
+    every i in 1..keyframes.size { keyframes[i - 1].time < keyframes[i].time }
+
+pub fn Effect.first(self) -> Keyframe { @keyframes[0] }
+pub fn Effect.last(self) -> Keyframe { @keyframes[@keyframes.size - 1] }
+
+// Each axis moves in a straight line between keyframes. A time beyond either end gets that end's
+// pose.
+pub fn Effect.pose_at(self, time: F64) -> Pose {
+  next = @keyframes.partition_point(keyframe => keyframe.time <= time)
+  if next == 0 { return @first().pose }
+  if next == @keyframes.size { return @last().pose }
+
+  before = @keyframes[next - 1]
+  after = @keyframes[next]
+  before.pose + (after.pose - before.pose) * ((time - before.time) / (after.time - before.time))
+}
+
+type Column = time_s | surge_mm | sway_mm | heave_mm | roll_deg | pitch_deg | yaw_deg
+
+// An axis that has no column stays at 0.
+pub fn parse(text: Str) -> Effect {
+  keyframes = read_keyframes(text) catch csv.ParseError(e) {
+    fail Mistake { message: "line {e.line}: {e.kind.message()}" }
+  }
+
+  if keyframes.size < 2 {
+    fail Mistake { message: "an effect needs at least two rows" }
+  }
+
+  Effect { keyframes }
+}
+
+fn read_keyframes(text: Str) -> List<Keyframe> {
+  var reader = csv.named_reader(text, ',')
+  reader.rename_columns(name => name.trim())
+  columns = read_header(reader.names)
+
+  var keyframes = List<Keyframe>()
+  while reader.next() {
+    keyframe = read_row(columns, reader.row, reader.line)
+    if keyframes.last() is some(previous) and keyframe.time <= previous.time {
+      fail Mistake { message: "line {reader.line}: time_s must be later than in the row above" }
+    }
+
+    keyframes.push(keyframe)
+  }
+
+  keyframes
+}
+
+// An unknown column is refused, because a misspelled axis would otherwise seem to stand still.
+fn read_header(names: [Text]) -> List<Column> {
+  var columns = List<Column>()
+  for name in names {
+    column = Column.from_name(name) else {
+      known = Column.all.map(each => each.name).join(", ")
+      fail Mistake { message: "unknown column \"{name}\": the columns are {known}" }
+    }
+
+    columns.push(column)
+  }
+
+  if not columns.has(:time_s) or columns.size < 2 {
+    fail Mistake { message: "the first row must name time_s and at least one axis" }
+  }
+
+  columns
+}
+
+fn read_row(columns: [Column], cells: [Text], line: Int) -> Keyframe {
+  var time = 0.0, pose = Pose {}
+  for at, column in columns {
+    number = cells[at].trim().to_float()
+      else fail Mistake { message: "line {line}: {column.name} must be a number" }
+    if not input.is_in_range(number) {
+      fail Mistake { message: "line {line}: {column.name} must be within a billion of 0" }
+    }
+
+    match column {
+      :time_s => time = number
+      :surge_mm => pose.surge = number
+      :sway_mm => pose.sway = number
+      :heave_mm => pose.heave = number
+      :roll_deg => pose.roll = number
+      :pitch_deg => pose.pitch = number
+      :yaw_deg => pose.yaw = number
+    }
+  }
+
+  if time < 0.0 {
+    fail Mistake { message: "line {line}: time_s can't be negative" }
+  }
+
+  Keyframe { time, pose }
+}

@@ -1,0 +1,59 @@
+fn mistake_in(text: Str) -> Text {
+  _ = parse(text) catch e { return e.message }
+  "no mistake"
+}
+
+test "each column goes to its own axis, in any order" {
+  effect = parse(
+    "yaw_deg,pitch_deg,roll_deg,time_s,heave_mm,sway_mm,surge_mm\n6,5,4,0,3,2,1\n0,0,0,1,0,0,0"
+  )
+  expect effect.first().pose
+    == Pose { surge: 1.0, sway: 2.0, heave: 3.0, roll: 4.0, pitch: 5.0, yaw: 6.0 }
+  expect effect.last() == Keyframe { time: 1.0, pose: pose.neutral }
+}
+
+test "a spreadsheet's export is read" {
+  effect = parse("\u{feff}time_s, heave_mm\r\n0,\"0\"\r\n\r\n1.5E+0, -2\r\n")
+  expect effect.last() == Keyframe { time: 1.5, pose: Pose { heave: -2.0 } }
+}
+
+test "the pose moves in a straight line between rows" {
+  effect = parse("time_s,heave_mm,roll_deg\n1,10,0\n2,20,-4\n6,0,4")
+  expect effect.pose_at(0.0) == Pose { heave: 10.0 }
+  expect effect.pose_at(1.0) == Pose { heave: 10.0 }
+  expect effect.pose_at(1.25) == Pose { heave: 12.5, roll: -1.0 }
+  expect effect.pose_at(2.0) == Pose { heave: 20.0, roll: -4.0 }
+  expect effect.pose_at(5.0) == Pose { heave: 5.0, roll: 2.0 }
+  expect effect.pose_at(6.0) == Pose { roll: 4.0 }
+  expect effect.pose_at(7.0) == Pose { roll: 4.0 }
+}
+
+test "a header that could hide a movement is refused" {
+  expect mistake_in("time_s,heave\n0,0\n1,0")
+    == "unknown column \"heave\": the columns are time_s, surge_mm, sway_mm, heave_mm, roll_deg, pitch_deg, yaw_deg"
+  expect mistake_in(each("", "time_s\n0\n1", "roll_deg,heave_mm\n0,0\n1,0"))
+    == "the first row must name time_s and at least one axis"
+  expect mistake_in("time_s,heave_mm, heave_mm\n0,0,0\n1,9,0").starts_with("line 1: ")
+}
+
+test "a row that isn't all numbers is refused" {
+  expect mistake_in("time_s,heave_mm\n0,0\n1,{each("", "nan", "inf", "1e999", "5mm")}")
+    == "line 3: heave_mm must be a number"
+  expect mistake_in("time_s,heave_mm\n0,0\n1,-2e9")
+    == "line 3: heave_mm must be within a billion of 0"
+  expect mistake_in("time_s,heave_mm\n0,0\n{each("1", "1,2,5")}").starts_with("line 3: ")
+}
+
+test "times start at 0 or later, and rise" {
+  expect mistake_in("time_s,heave_mm\n-1,0\n1,0") == "line 2: time_s can't be negative"
+  expect mistake_in("time_s,heave_mm\n1,0\n{each("1", "0.5")},0")
+    == "line 3: time_s must be later than in the row above"
+  expect mistake_in("time_s,heave_mm\n{each("", "0,5")}") == "an effect needs at least two rows"
+}
+
+test "a damaged file is read or refused, and never panics" (position: u8, byte: u8?) {
+  var bytes = copy "time_s,heave_mm,roll_deg\n0,0,0\n0.5,\"12\",-1e1\n1,0,0\n".bytes
+  at = Int(position) % bytes.size
+  if byte is some(new_byte) { bytes[at] = new_byte } else { bytes.truncate(at) }
+  _ = mistake_in(bytes.utf8_lossy())
+}
