@@ -1,6 +1,8 @@
-// Platforms that the tests share.
+// Platforms and cues that the tests share.
 import arrays
 import vectors { vec3 }
+import ./cue { Cue, Layer }
+import ./effect
 import ./platform { Leg, Limits, Platform }
 
 // Six upright legs, each 1,000 mm long at neutral, so that heave is exactly a leg's change in
@@ -32,3 +34,17 @@ pub fn upright_platform() -> Platform {
     }),
   }
 }
+
+pub fn layer_of(csv: Str) -> Layer {
+  parsed = effect.parse(csv) catch e { panic("a test's effect is wrong: {e.message}") }
+  Layer { name: "effect", effect: Frozen.of(parsed) }
+}
+
+// Has one height for each of the upright platform's ticks, in millimeters.
+pub fn heave_layer(heights: [Int]) -> Layer {
+  var csv = "time_s,heave_mm\n"
+  for tick, height in heights { csv.add("{F64(tick) / 10.0},{height}\n") }
+  layer_of(csv)
+}
+
+pub fn heave_cue(heights: [Int]) -> Cue { Cue { name: "cue", layers: [heave_layer(heights)] } }

@@ -1,5 +1,6 @@
 // The platform's geometry and limits, and the leg lengths that a pose needs.
 import arrays
+import ./input { Positive }
 import ./pose { Point, Pose }
 
 pub const leg_count = 6
@@ -15,7 +16,7 @@ pub data Limits { min_length: F64, max_length: F64, max_speed: F64, max_accelera
 pub data Leg { base: Point, cabin: Point, limits: Limits }
 
 // The pivot is the point that the cabin tilts about, in the floor's frame, at neutral.
-pub data Platform { tick_hz: F64, pivot: Point, legs: [Leg; leg_count] }
+pub data Platform { tick_hz: Positive, pivot: Point, legs: [Leg; leg_count] }
 
 pub fn Platform.lengths(self, pose: Pose) -> Lengths {
   placement = pose.placement()
