@@ -48,3 +48,24 @@ pub fn heave_layer(heights: [Int]) -> Layer {
 }
 
 pub fn heave_cue(heights: [Int]) -> Cue { Cue { name: "cue", layers: [heave_layer(heights)] } }
+
+pub const upright_platform_json = `
+  {
+    "tick_hz": 10,
+    "pivot_mm": [0, 0, 1000],
+    "limits": {
+      "min_length_mm": 900,
+      "max_length_mm": 1100,
+      "max_speed_mm_s": 200,
+      "max_acceleration_mm_s2": 1500
+    },
+    "legs": [
+      {"base_mm": [400, 300, 0], "cabin_mm": [400, 300, 0]},
+      {"base_mm": [0, 500, 0], "cabin_mm": [0, 500, 0]},
+      {"base_mm": [-400, 300, 0], "cabin_mm": [-400, 300, 0]},
+      {"base_mm": [-400, -300, 0], "cabin_mm": [-400, -300, 0]},
+      {"base_mm": [0, -500, 0], "cabin_mm": [0, -500, 0]},
+      {"base_mm": [400, -300, 0], "cabin_mm": [400, -300, 0]}
+    ]
+  }
+  `

@@ -1,7 +1,8 @@
 // Each leg's length, speed and acceleration at a tick of a cue.
 import arrays
 import ./cue { Cue }
-import ./platform { Platform, leg_count }
+import ./platform { Lengths, Platform, leg_count }
+import ./pose
 
 // These are in millimeters and seconds. Speed is positive while the leg extends.
 pub data Reading { length: F64, speed: F64, acceleration: F64 }
@@ -27,4 +28,8 @@ pub fn readings_at(platform: Platform, cue: Cue, tick: Int) -> [Reading; leg_cou
       acceleration: ((speed - previous_speed) * hz).round_to(places),
     }
   })
+}
+
+pub fn neutral_lengths(platform: Platform) -> Lengths {
+  arrays.map(platform.lengths(pose.neutral), length => length.round_to(places))
 }
