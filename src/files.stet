@@ -1,0 +1,62 @@
+// Loads the platform, the cue sheet and the effects that it names. No other module reads a file.
+import io
+import settings
+import system { Setting }
+import ./cue { Cue, Layer }
+import ./effect { Effect }
+import ./input { Mistake }
+import ./platform { Platform }
+import ./platform_file
+import ./sheet { Sheet }
+
+// The message names the file.
+pub data BadInput { message: Text }
+
+// A sheet, with the path of each effect that it names.
+pub type LocatedSheet { sheet: Sheet, paths: Map<Text, Path> }
+
+pub fn load_platform(path: Path) -> Platform { load(path, text => platform_file.parse(text)) }
+
+// This has to run inside `settings.load`, which lets the program read the files that a sheet names.
+pub fn load_sheet(file: Setting) -> LocatedSheet {
+  source = settings.read_file("{file}") catch e { fail BadInput { message: "{e.unquoted()}" } }
+  parsed = sheet.parse(source) catch e { fail BadInput { message: "{file}: {e.message}" } }
+
+  var paths = Map<Text, Path>()
+  for cue in parsed.cues {
+    for entry in cue.effects {
+      paths[entry.file] = path_beside(file, entry.file)
+        else fail BadInput { message: "{file}: \"{entry.file}\" can't be a file's name" }
+    }
+  }
+
+  LocatedSheet { sheet: parsed, paths }
+}
+
+fn path_beside(file: Setting, name: Str) -> Path? {
+  Path.read(file.parent_folder().join_path(try Setting.read(name)))
+}
+
+// Reads each effect once, however many cues play it.
+pub fn LocatedSheet.load_cues(self) -> List<Cue> {
+  var effects = Map<Text, Frozen<Effect>>()
+  for name, path in @paths {
+    effects[name] = Frozen.of(load(path, text => effect.parse(text)))
+  }
+
+  @sheet.cues.map(entry => Cue {
+    name: entry.name,
+    strength: entry.strength_percent,
+    layers: entry.effects.map(each => Layer {
+      name: each.file,
+      effect: effects.get(each.file) else panic("there's a path for each effect"),
+      start: each.start_s,
+      strength: each.strength_percent,
+    }),
+  })
+}
+
+fn load<T: Owned>(path: Path, parse: fn(Str) -> T fails Mistake) -> T {
+  text = io.read_text(path) catch e { fail BadInput { message: "{e.unquoted()}" } }
+  parse(text) catch e { fail BadInput { message: "{path}: {e.message}" } }
+}
