@@ -1,0 +1,37 @@
+// The four limits that each leg has, and what it means to break one.
+import ./motion { Reading }
+import ./platform { Limits }
+
+pub table Limit | fault: Str             | unit: Str {
+  min_length    | "too short"            | "mm"
+  max_length    | "too long"             | "mm"
+  speed         | "too fast"             | "mm/s"
+  acceleration  | "accelerates too hard" | "mm/s^2"
+}
+
+pub fn Limit.bound(self, limits: Limits) -> F64 {
+  match self {
+    :min_length => limits.min_length
+    :max_length => limits.max_length
+    :speed => limits.max_speed
+    :acceleration => limits.max_acceleration
+  }
+}
+
+// Returns the part of a reading that this limit is about, whichever way the leg is moving.
+pub fn Limit.value(self, reading: Reading) -> F64 {
+  match self {
+    :min_length | :max_length => reading.length
+    :speed => reading.speed.abs()
+    :acceleration => reading.acceleration.abs()
+  }
+}
+
+// This is written with `not`, so that a value that isn't a number is beyond every bound.
+pub fn Limit.is_beyond(self, value: F64, bound: F64) -> Bool {
+  not (if self is :min_length { value >= bound } else { value <= bound })
+}
+
+pub fn Limit.is_broken(self, reading: Reading, limits: Limits) -> Bool {
+  @is_beyond(@value(reading), @bound(limits))
+}
