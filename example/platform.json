@@ -1,5 +1,5 @@
 {
-  "tick_hz": 100,
+  "tick_hz": 50,
   "pivot_mm": [0, 0, 1500],
   "limits": {
     "min_length_mm": 1500,

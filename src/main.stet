@@ -5,13 +5,16 @@ import settings
 import system
 import ./cue { Cue }
 import ./files { BadInput }
+import ./platform { Platform }
+import ./report
 import ./tick_table
+import ./verdict
 
 // Checks a motion platform's cues against the travel, speed and acceleration limits of its legs.
 data Options {
   platform: cli.File,  // the joints and limits, as JSON
   sheet: cli.File,     // which effects play together, as JSON
-  table: Text,         // print this cue's readings at every tick, as CSV
+  table: Text?,        // instead, print this cue's readings at every tick as CSV
 }
 
 Options is cli.Cli {
@@ -20,6 +23,7 @@ Options is cli.Cli {
 
 table Exit    | code: u8 {
   passed      | 0
+  failed      | 1
   bad_input   | 2
   output_lost | 3
 }
@@ -33,12 +37,28 @@ fn load_cues() -> List<Cue> {
   sheet.load_cues()
 }
 
+fn print(text: Str) { io.with_stdout(add => add(text)) }
+
+fn check_cues(platform: Platform, cues: [Cue]) -> Exit {
+  var passed = 0
+  for cue in cues {
+    outcome = verdict.check(platform, cue)
+    if outcome.passes() { passed += 1 }
+    print("{report.describe(platform, cue, outcome)}\n")
+  }
+
+  print(report.summary(passed, cues.size))
+  if passed == cues.size { :passed } else { :failed }
+}
+
+// Every file is read before anything is printed, so that a mistake can't leave half a report.
 fn run(options: Options) -> Exit {
   platform = files.load_platform(options.platform.path())
   cues = load_cues()
-  cue = cues.first_where(each => each.name == options.table)
-    else fail BadInput { message: "{options.sheet.text()}: no cue is named \"{options.table}\"" }
+  name = options.table else return check_cues(platform, cues)
 
+  cue = cues.first_where(each => each.name == name)
+    else fail BadInput { message: "{options.sheet.text()}: no cue is named \"{name}\"" }
   io.with_stdout(add => tick_table.write(platform, cue, add))
   :passed
 }

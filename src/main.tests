@@ -24,6 +24,43 @@ fn refusal(message: Str) -> CommandResult {
 
 const bump = `{"name": "Bump", "effects": [{"file": "bump.csv"}]}`
 
+const double_swell = `{"name": "Double", "effects": [{"file": "swell.csv"}, {"file": "swell.csv"}]}`
+
+test "a sheet whose cues all pass exits with 0" with scenarios {
+  with_cues(bump, () => {
+    expect run_on_cues() == CommandResult { stdout: "PASS Bump: 5 ticks\n\n1 of 1 cue passed.\n" }
+  })
+}
+
+test "one failing cue exits with 1, and the others are still checked" with scenarios {
+  expected = """
+    FAIL Double: 6 findings in 23 ticks
+      ticks  seconds      leg  fault         peak  limit    peak at
+      9-11   0.900-1.100    1  too long  1120.000  1100 mm  1.000 s
+      9-11   0.900-1.100    2  too long  1120.000  1100 mm  1.000 s
+      9-11   0.900-1.100    3  too long  1120.000  1100 mm  1.000 s
+      9-11   0.900-1.100    4  too long  1120.000  1100 mm  1.000 s
+      9-11   0.900-1.100    5  too long  1120.000  1100 mm  1.000 s
+      9-11   0.900-1.100    6  too long  1120.000  1100 mm  1.000 s
+
+    PASS Bump: 5 ticks
+
+    1 of 2 cues passed.
+
+    """
+  with_cues("{double_swell}, {bump}", () => {
+    write_file("rig.json", upright_platform_json.replace("1500", "2400"))
+    expect run_on_cues() == CommandResult { exit_code: 1, stdout: expected }
+  })
+}
+
+test "a cue's name can't send codes to the terminal" with scenarios {
+  with_cues(bump.replace("Bump", `\u001b[2J`), () => {
+    result = run_on_cues()
+    expect result.exit_code == 0 and not result.stdout.contains("\u{1b}")
+  })
+}
+
 test "the table has every leg's readings at every tick" with scenarios {
   with_cues(bump, () => {
     result = run_on_cues("--table Bump")
@@ -60,34 +97,30 @@ test "a sheet gives starts and strengths, and names files from its own folder" w
 
 test "a file that's missing or wrong is named" with scenarios {
   with_cues(bump, () => {
-    expect run_command("none.json show/cues.json --table Bump")
-      == refusal("none.json: no such file or folder")
+    expect run_command("none.json show/cues.json") == refusal("none.json: no such file or folder")
     expect run_on_cues("--table Thump") == refusal(`show/cues.json: no cue is named "Thump"`)
 
     write_file("show/bump.csv", "time_s,heave_mm\n0,0\n1,up\n")
-    expect run_on_cues("--table Bump")
-      == refusal("show/bump.csv: line 3: heave_mm must be a number")
+    expect run_on_cues() == refusal("show/bump.csv: line 3: heave_mm must be a number")
 
     write_file("rig.json", upright_platform_json.replace(": 200", ": -1"))
-    expect run_on_cues("--table Bump")
-      == refusal(`rig.json: "limits.max_speed_mm_s": must be more than 0`)
+    expect run_on_cues() == refusal(`rig.json: "limits.max_speed_mm_s": must be more than 0`)
   })
 }
 
 test "a sheet that's missing or wrong, or names a missing effect, is named" with scenarios {
   with_cues("", () => {
-    expect run_command("rig.json none.json --table Bump")
-      == refusal("none.json: no such file or folder")
-    expect run_on_cues("--table Bump") == refusal(`show/cues.json: "cues": must list a cue`)
+    expect run_command("rig.json none.json") == refusal("none.json: no such file or folder")
+    expect run_on_cues() == refusal(`show/cues.json: "cues": must list a cue`)
 
     write_file("show/cues.json", `{"cues": [{"name": "Bump", "effects": [{"file": "none.csv"}]}]}`)
-    expect run_on_cues("--table Bump") == refusal("show/none.csv: no such file or folder")
+    expect run_on_cues() == refusal("show/none.csv: no such file or folder")
   })
 }
 
 test "a reader that goes away ends the tool with 141" with scenarios {
   with_cues(bump, () => {
-    process = start_command("rig.json show/cues.json --table Bump")
+    process = start_command("rig.json show/cues.json {each("", "--table Bump")}")
     process.close_output()
     expect process.wait_for_exit(1m) == 141
   })

@@ -19,17 +19,24 @@ expect_text() {
   grep -qF -- "$2" "$1" || { echo "expected '$2' in $1, but got: $(cat "$1")"; exit 1; }
 }
 
+expect_exit 1 "$PROGRAM" "$example/platform.json" "$example/cues.json"
+expect_text out 'FAIL Rough landing'
+
 expect_exit 0 "$PROGRAM" "$example/platform.json" "$example/cues.json" --table Touchdown
-expect_text out '122,1.220000,'
+expect_text out '62,1.240000,'
 
 # A sheet may name an effect by a path that leaves its folder, or by a whole path.
 mkdir show
 cp "$example/effects/touchdown.csv" .
-printf '{"cues": [{"name": "A", "effects": [{"file": "../touchdown.csv"}, {"file": "%s"}]}]}' \
-  "$PWD/touchdown.csv" > show/cues.json
-expect_exit 0 "$PROGRAM" "$example/platform.json" show/cues.json --table A
+cat > show/cues.json <<END
+{"cues": [{"name": "Bounce", "effects": [
+  {"file": "../touchdown.csv"},
+  {"file": "$PWD/touchdown.csv", "start_s": 2}
+]}]}
+END
+expect_exit 0 "$PROGRAM" "$example/platform.json" show/cues.json
 
-expect_exit 2 "$PROGRAM" missing.json show/cues.json --table A
+expect_exit 2 "$PROGRAM" missing.json show/cues.json
 expect_text err 'missing.json: no such file or folder'
 
 expect_exit 0 "$PROGRAM" --help

@@ -1,0 +1,42 @@
+// Puts a verdict into words.
+import printf
+import unicode
+import ./cue { Cue }
+import ./findings { Finding }
+import ./motion { places }
+import ./platform { Platform }
+import ./verdict { Verdict }
+
+pub fn describe(platform: Platform, cue: Cue, verdict: Verdict) -> Text {
+  name = printf.replace_control_chars(cue.name)
+  ticks = "{cue.tick_count(platform.tick_hz)} ticks"
+  if verdict.passes() { return "PASS {name}: {ticks}\n" }
+
+  var text = "FAIL {name}: {verdict.findings.size.with_noun("finding", "findings")} in {ticks}\n"
+  for line in findings_table(platform, verdict.findings).lines() { text.add("  {line}\n") }
+  text
+}
+
+pub fn summary(passed: Int, total: Int) -> Text {
+  "{passed} of {total.with_noun("cue", "cues")} passed.\n"
+}
+
+fn findings_table(platform: Platform, findings: [Finding]) -> Text {
+  var rows: List<List<Text>> = [["ticks", "seconds", "leg", "fault", "peak", "limit", "peak at"]]
+  for finding in findings {
+    limit = finding.limit
+    rows.push([
+      "{finding.first_tick}-{finding.last_tick}",
+      "{seconds(platform, finding.first_tick)}-{seconds(platform, finding.last_tick)}",
+      "{finding.leg + 1}",
+      limit.fault,
+      finding.peak.to_fixed(places),
+      "{limit.bound(platform.legs[finding.leg].limits)} {limit.unit}",
+      "{seconds(platform, finding.peak_tick)} s",
+    ])
+  }
+
+  unicode.format_table(rows, [:left, :left, :right, :left, :right, :left, :right])
+}
+
+fn seconds(platform: Platform, tick: Int) -> Text { (F64(tick) / platform.tick_hz).to_fixed(3) }
