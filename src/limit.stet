@@ -2,11 +2,11 @@
 import ./motion { Reading }
 import ./platform { Limits }
 
-pub table Limit | fault: Str             | unit: Str {
-  min_length    | "too short"            | "mm"
-  max_length    | "too long"             | "mm"
-  speed         | "too fast"             | "mm/s"
-  acceleration  | "accelerates too hard" | "mm/s^2"
+pub table Limit | fault: Str             | allowance: Str       | unit: Str {
+  min_length    | "too short"            | "inward travel"      | "mm"
+  max_length    | "too long"             | "outward travel"     | "mm"
+  speed         | "too fast"             | "speed limit"        | "mm/s"
+  acceleration  | "accelerates too hard" | "acceleration limit" | "mm/s^2"
 }
 
 pub fn Limit.bound(self, limits: Limits) -> F64 {

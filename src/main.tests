@@ -27,9 +27,14 @@ const bump = `{"name": "Bump", "effects": [{"file": "bump.csv"}]}`
 const double_swell = `{"name": "Double", "effects": [{"file": "swell.csv"}, {"file": "swell.csv"}]}`
 
 test "a sheet whose cues all pass exits with 0" with scenarios {
-  with_cues(bump, () => {
-    expect run_on_cues() == CommandResult { stdout: "PASS Bump: 5 ticks\n\n1 of 1 cue passed.\n" }
-  })
+  expected = """
+    PASS Bump: 5 ticks
+      Worst leg: 1, at 66.7% of its acceleration limit (1000.000 mm/s^2 at 0.200 s).
+
+    1 of 1 cue passed.
+
+    """
+  with_cues(bump, () => { expect run_on_cues() == CommandResult { stdout: expected } })
 }
 
 test "one failing cue exits with 1, and the others are still checked" with scenarios {
@@ -42,8 +47,10 @@ test "one failing cue exits with 1, and the others are still checked" with scena
       9-11   0.900-1.100    4  too long  1120.000  1100 mm  1.000 s
       9-11   0.900-1.100    5  too long  1120.000  1100 mm  1.000 s
       9-11   0.900-1.100    6  too long  1120.000  1100 mm  1.000 s
+      Worst leg: 1, at 120.0% of its outward travel (1120.000 mm at 1.000 s).
 
     PASS Bump: 5 ticks
+      Worst leg: 1, at 41.7% of its acceleration limit (1000.000 mm/s^2 at 0.200 s).
 
     1 of 2 cues passed.
 

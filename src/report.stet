@@ -5,15 +5,18 @@ import ./cue { Cue }
 import ./findings { Finding }
 import ./motion { places }
 import ./platform { Platform }
+import ./strain { Strain }
 import ./verdict { Verdict }
 
 pub fn describe(platform: Platform, cue: Cue, verdict: Verdict) -> Text {
   name = printf.replace_control_chars(cue.name)
   ticks = "{cue.tick_count(platform.tick_hz)} ticks"
-  if verdict.passes() { return "PASS {name}: {ticks}\n" }
+  worst = "  {describe_worst(platform, verdict.worst)}\n"
+  if verdict.passes() { return "PASS {name}: {ticks}\n{worst}" }
 
   var text = "FAIL {name}: {verdict.findings.size.with_noun("finding", "findings")} in {ticks}\n"
   for line in findings_table(platform, verdict.findings).lines() { text.add("  {line}\n") }
+  text.add(worst)
   text
 }
 
@@ -38,5 +41,20 @@ fn findings_table(platform: Platform, findings: [Finding]) -> Text {
 
   unicode.format_table(rows, [:left, :left, :right, :left, :right, :left, :right])
 }
+
+fn describe_worst(platform: Platform, worst: Strain?) -> Text {
+  strain = worst else return "No leg moves."
+  used = "{percent(strain.share)} of its {strain.limit.allowance}"
+  value = "{strain.value.to_fixed(places)} {strain.limit.unit}"
+  "Worst leg: {strain.leg + 1}, at {used} ({value} at {seconds(platform, strain.tick)} s)."
+}
+
+// A leg that's just past a limit mustn't read as 100.0%.
+fn percent(share: F64) -> Text {
+  shown = if share > 1.0 { max(share * 100.0, 100.1) } else { share * 100.0 }
+  "{shown.to_fixed(1)}%"
+}
+
+expect percent(1.0) == "100.0%" and percent(1.000001) == "100.1%" and percent(0.6666) == "66.7%"
 
 fn seconds(platform: Platform, tick: Int) -> Text { (F64(tick) / platform.tick_hz).to_fixed(3) }
