@@ -48,6 +48,9 @@ test "one failing cue exits with 1, and the others are still checked" with scena
       9-11   0.900-1.100    5  too long  1120.000  1100 mm  1.000 s
       9-11   0.900-1.100    6  too long  1120.000  1100 mm  1.000 s
       Worst leg: 1, at 120.0% of its outward travel (1120.000 mm at 1.000 s).
+      Passes if the whole cue is turned down to 83%.
+      Passes if only effect 1 (swell.csv) is turned down to 66%.
+      Passes if only effect 2 (swell.csv) is turned down to 66%.
 
     PASS Bump: 5 ticks
       Worst leg: 1, at 41.7% of its acceleration limit (1000.000 mm/s^2 at 0.200 s).
@@ -58,6 +61,28 @@ test "one failing cue exits with 1, and the others are still checked" with scena
   with_cues("{double_swell}, {bump}", () => {
     write_file("rig.json", upright_platform_json.replace("1500", "2400"))
     expect run_on_cues() == CommandResult { exit_code: 1, stdout: expected }
+  })
+}
+
+test "a suggested strength passes when it's written in the sheet, and 1% more fails"
+    with scenarios {
+  (before, highest) = each((`"effects"`, 83), (`"file": "swell.csv"}]`, 66))
+  extra = each(0, 1)
+  cue = double_swell.replace(before, "\"strength_percent\": {highest + extra}, {before}")
+  with_cues(cue, () => {
+    write_file("rig.json", upright_platform_json.replace("1500", "2400"))
+    expect run_on_cues().exit_code == extra
+  })
+}
+
+test "the report says when no strength helps" with scenarios {
+  with_cues(bump, () => {
+    write_file("show/bump.csv", "time_s,heave_mm\n0,0\n0.1,800\n0.2,0\n")
+    result = run_on_cues()
+    expect result.exit_code == 1
+    expect result.stdout.ends_with(
+      "  No lower strength passes, down to 1%.\n\n0 of 1 cue passed.\n"
+    )
   })
 }
 

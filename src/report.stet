@@ -6,6 +6,7 @@ import ./findings { Finding }
 import ./motion { places }
 import ./platform { Platform }
 import ./strain { Strain }
+import ./strength { Suggestion }
 import ./verdict { Verdict }
 
 pub fn describe(platform: Platform, cue: Cue, verdict: Verdict) -> Text {
@@ -17,6 +18,8 @@ pub fn describe(platform: Platform, cue: Cue, verdict: Verdict) -> Text {
   var text = "FAIL {name}: {verdict.findings.size.with_noun("finding", "findings")} in {ticks}\n"
   for line in findings_table(platform, verdict.findings).lines() { text.add("  {line}\n") }
   text.add(worst)
+  for suggestion in verdict.suggestions { text.add("  {describe_suggestion(cue, suggestion)}\n") }
+  if verdict.suggestions.is_empty() { text.add("  No lower strength passes, down to 1%.\n") }
   text
 }
 
@@ -47,6 +50,16 @@ fn describe_worst(platform: Platform, worst: Strain?) -> Text {
   used = "{percent(strain.share)} of its {strain.limit.allowance}"
   value = "{strain.value.to_fixed(places)} {strain.limit.unit}"
   "Worst leg: {strain.leg + 1}, at {used} ({value} at {seconds(platform, strain.tick)} s)."
+}
+
+// A cue may play one file twice, so an effect is named by its position too.
+fn describe_suggestion(cue: Cue, suggestion: Suggestion) -> Text {
+  subject = match suggestion.dial {
+    :whole_cue => "the whole cue"
+    :layer(at) => "only effect {at + 1} ({printf.replace_control_chars(cue.layers[at].name)})"
+  }
+
+  "Passes if {subject} is turned down to {suggestion.strength}%."
 }
 
 // A leg that's just past a limit mustn't read as 100.0%.

@@ -3,11 +3,17 @@ import ./cue { Cue }
 import ./findings { Finding }
 import ./platform { Platform }
 import ./strain { Strain }
+import ./strength { Suggestion }
 
-pub data Verdict { findings: List<Finding>, worst: Strain? }
+pub data Verdict { findings: List<Finding>, worst: Strain?, suggestions: List<Suggestion> }
 
 pub fn Verdict.passes(self) -> Bool { @findings.is_empty() }
 
 pub fn check(platform: Platform, cue: Cue) -> Verdict {
-  Verdict { findings: findings.find(platform, cue), worst: strain.find_worst(platform, cue) }
+  found = findings.find(platform, cue)
+  worst = strain.find_worst(platform, cue)
+  if found.is_empty() { return Verdict { findings: found, worst, suggestions: [] } }
+
+  worst_tick = worst?.tick else panic("a leg that breaks a limit has left neutral")
+  Verdict { findings: found, worst, suggestions: strength.suggest(platform, cue, worst_tick) }
 }

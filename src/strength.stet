@@ -1,0 +1,80 @@
+// Finds a reduced strength at which a cue passes.
+import ./cue { Cue, Percent }
+import ./limit { Limit }
+import ./motion
+import ./platform { Platform, leg_count }
+
+// One of the strengths that a cue sheet gives: the whole cue's, or that of one of its layers.
+pub type Dial = whole_cue | layer(Size)
+
+pub data Suggestion { dial: Dial, strength: Percent }
+
+fn Dial.setting(self, cue: Cue) -> Percent {
+  match self {
+    :whole_cue => cue.strength
+    :layer(at) => cue.layers[at].strength
+  }
+}
+
+// Returns the cue that the sheet would give if this strength were written in it.
+pub fn Dial.turned_to(self, strength: Percent, take cue: Cue) -> Cue {
+  match self {
+    :whole_cue => cue.strength = strength
+    :layer(at) => cue.layers[at].strength = strength
+  }
+
+  cue
+}
+
+fn tick_passes(platform: Platform, cue: Cue, tick: Int) -> Bool {
+  readings = motion.readings_at(platform, cue, tick)
+  for leg in 0..leg_count {
+    if Limit.all.any(limit => limit.is_broken(readings[leg], platform.legs[leg].limits)) {
+      return false
+    }
+  }
+
+  true
+}
+
+fn first_failing_tick(platform: Platform, cue: Cue) -> Int? {
+  for tick in 0..cue.tick_count(platform.tick_hz) {
+    if not tick_passes(platform, cue, tick) { return tick }
+  }
+
+  none
+}
+
+// Returns the highest strength below the dial's setting that passes.
+//
+// This tries each in turn, because a binary search would be wrong: a weaker cue can fail where a
+// stronger one passes, as when one effect cancels another. To keep that quick, a strength is first
+// tried at the suspects, which are ticks that have failed before. Few get as far as a whole run.
+fn highest_passing(platform: Platform, cue: Cue, dial: Dial, edit suspects: List<Int>) -> Percent? {
+  for strength in reverse 1..dial.setting(cue) {
+    weaker = dial.turned_to(strength, copy cue)  // The copy shares its effects.
+    if suspects.any(tick => not tick_passes(platform, weaker, tick)) { continue }
+
+    tick = first_failing_tick(platform, weaker) else return strength
+    suspects.push(tick)
+  }
+
+  none
+}
+
+// Each suggestion mends the cue by itself. The worst tick only makes the search quicker.
+pub fn suggest(platform: Platform, cue: Cue, worst_tick: Int) -> List<Suggestion> {
+  var dials: List<Dial> = [:whole_cue]
+  if cue.layers.size > 1 {
+    for at in 0..cue.layers.size { dials.push(:layer(at)) }
+  }
+
+  var suggestions = List<Suggestion>(), suspects: List<Int> = [worst_tick]
+  for dial in dials {
+    if highest_passing(platform, cue, dial, edit suspects) is some(strength) {
+      suggestions.push(Suggestion { dial, strength })
+    }
+  }
+
+  suggestions
+}

@@ -1,0 +1,41 @@
+import ./cue { Layer }
+import ./fixtures { heave_cue, layer_of, upright_platform }
+
+fn swell(height: Int) -> Layer { layer_of("time_s,heave_mm\n0,0\n4,{height}\n8,0") }
+
+fn suggestions(cue: Cue) -> List<(Dial, Int)> {
+  suggest(upright_platform(), cue, 0).map(each => (each.dial, Int(each.strength)))
+}
+
+test "the suggestion is the highest whole percent that passes" {
+  expect suggestions(Cue { name: "exact", layers: [swell(125)] }) == [(:whole_cue, 80)]
+  expect suggestions(Cue { name: "between", layers: [swell(126)] }) == [(:whole_cue, 79)]
+  expect suggestions(Cue { name: "barely", layers: [swell(101)] }) == [(:whole_cue, 99)]
+  expect suggestions(heave_cue([0, 750, 0])) == [(:whole_cue, 1)]
+}
+
+test "nothing is suggested if even 1% fails" {
+  expect suggestions(heave_cue([0, 751, 0])).is_empty()
+}
+
+test "a suggestion replaces the sheet's strength, and doesn't multiply it" {
+  expect suggestions(Cue { name: "turned", layers: [swell(200)], strength: 70 })
+    == [(:whole_cue, 50)]
+}
+
+test "an effect is suggested only if turning it down alone is enough" {
+  cue = Cue { name: "three", layers: [swell(20), Layer { ..swell(200), strength: 50 }, swell(5)] }
+  expect suggestions(cue) == [(:whole_cue, 80), (:layer(1), 37)]
+}
+
+test "a narrow band of passing strengths is found" {
+  // The second effect has to cancel 500 to 700 mm of the first, so it fails at 50% and at 71%.
+  cue = Cue { name: "opposed", layers: [swell(-601), swell(1000)] }
+  expect suggestions(cue) == [(:whole_cue, 25), (:layer(1), 70)]
+}
+
+test "mending the worst tick isn't enough" {
+  late = Layer { ..swell(110), start: 10.0 }
+  cue = Cue { name: "two peaks", layers: [swell(200), late] }
+  expect suggest(upright_platform(), cue, 40) == [Suggestion { dial: :whole_cue, strength: 50 }]
+}
