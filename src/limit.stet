@@ -35,3 +35,16 @@ pub fn Limit.is_beyond(self, value: F64, bound: F64) -> Bool {
 pub fn Limit.is_broken(self, reading: Reading, limits: Limits) -> Bool {
   @is_beyond(@value(reading), @bound(limits))
 }
+
+// Says what passing means, apart from the code above.
+pub spec fn is_within(reading: Reading, limits: Limits) -> Bool {
+  limits.min_length <= reading.length <= limits.max_length
+    and reading.speed.abs() <= limits.max_speed
+    and reading.acceleration.abs() <= limits.max_acceleration
+}
+
+pub fn breaks_none(reading: Reading, limits: Limits) -> Bool {
+  claim result == is_within(reading, limits)
+
+  not Limit.all.any(limit => limit.is_broken(reading, limits))
+}

@@ -1,6 +1,6 @@
 // Finds a reduced strength at which a cue passes.
 import ./cue { Cue, Percent }
-import ./limit { Limit }
+import ./limit
 import ./motion
 import ./platform { Platform, leg_count }
 
@@ -18,6 +18,8 @@ fn Dial.setting(self, cue: Cue) -> Percent {
 
 // Returns the cue that the sheet would give if this strength were written in it.
 pub fn Dial.turned_to(self, strength: Percent, take cue: Cue) -> Cue {
+  claim @setting(result) == strength
+
   match self {
     :whole_cue => cue.strength = strength
     :layer(at) => cue.layers[at].strength = strength
@@ -26,23 +28,32 @@ pub fn Dial.turned_to(self, strength: Percent, take cue: Cue) -> Cue {
   cue
 }
 
-fn tick_passes(platform: Platform, cue: Cue, tick: Int) -> Bool {
+pub fn tick_passes(platform: Platform, cue: Cue, tick: Int) -> Bool {
+  claim result == every leg in 0..leg_count {
+    limit.is_within(motion.readings_at(platform, cue, tick)[leg], platform.legs[leg].limits)
+  }
+
   readings = motion.readings_at(platform, cue, tick)
   for leg in 0..leg_count {
-    if Limit.all.any(limit => limit.is_broken(readings[leg], platform.legs[leg].limits)) {
-      return false
-    }
+    if not limit.breaks_none(readings[leg], platform.legs[leg].limits) { return false }
   }
 
   true
 }
 
 fn first_failing_tick(platform: Platform, cue: Cue) -> Int? {
+  claim (result is none)
+    == every tick in 0..cue.tick_count(platform.tick_hz) { tick_passes(platform, cue, tick) }
+
   for tick in 0..cue.tick_count(platform.tick_hz) {
     if not tick_passes(platform, cue, tick) { return tick }
   }
 
   none
+}
+
+pub fn passes_at(platform: Platform, cue: Cue, dial: Dial, strength: Percent) -> Bool {
+  first_failing_tick(platform, dial.turned_to(strength, cue)) is none
 }
 
 // Returns the highest strength below the dial's setting that passes.
@@ -51,9 +62,24 @@ fn first_failing_tick(platform: Platform, cue: Cue) -> Int? {
 // stronger one passes, as when one effect cancels another. To keep that quick, a strength is first
 // tried at the suspects, which are ticks that have failed before. Few get as far as a whole run.
 fn highest_passing(platform: Platform, cue: Cue, dial: Dial, edit suspects: List<Int>) -> Percent? {
+  claim if result is some(found) {
+    found < dial.setting(cue) and passes_at(platform, cue, dial, found)
+  }
+
+  claim every higher in (result else 0) + 1..dial.setting(cue) {
+    not passes_at(platform, cue, dial, higher)
+  }
+
   for strength in reverse 1..dial.setting(cue) {
+    invariant every higher in strength..dial.setting(cue) {
+      not passes_at(platform, cue, dial, higher)
+    }
+
     weaker = dial.turned_to(strength, copy cue)  // The copy shares its effects.
-    if suspects.any(tick => not tick_passes(platform, weaker, tick)) { continue }
+    tick_count = weaker.tick_count(platform.tick_hz)
+    if suspects.any(tick => 0 <= tick < tick_count and not tick_passes(platform, weaker, tick)) {
+      continue
+    }
 
     tick = first_failing_tick(platform, weaker) else return strength
     suspects.push(tick)
@@ -64,13 +90,32 @@ fn highest_passing(platform: Platform, cue: Cue, dial: Dial, edit suspects: List
 
 // Each suggestion mends the cue by itself. The worst tick only makes the search quicker.
 pub fn suggest(platform: Platform, cue: Cue, worst_tick: Int) -> List<Suggestion> {
+  claim every each in result {
+    each.strength < each.dial.setting(cue) and passes_at(platform, cue, each.dial, each.strength)
+  }
+
+  claim every each in result {
+    every higher in each.strength + 1..each.dial.setting(cue) {
+      not passes_at(platform, cue, each.dial, higher)
+    }
+  }
+
+  // If any lower strength of the whole cue passes, there's a suggestion.
+  claim if result.is_empty() {
+    every lower in 1..cue.strength { not passes_at(platform, cue, :whole_cue, lower) }
+  }
+
   var dials: List<Dial> = [:whole_cue]
   if cue.layers.size > 1 {
     for at in 0..cue.layers.size { dials.push(:layer(at)) }
   }
 
   var suggestions = List<Suggestion>(), suspects: List<Int> = [worst_tick]
-  for dial in dials {
+  for tried, dial in dials {
+    invariant if tried > 0 and suggestions.is_empty() {
+      every lower in 1..cue.strength { not passes_at(platform, cue, :whole_cue, lower) }
+    }
+
     if highest_passing(platform, cue, dial, edit suspects) is some(strength) {
       suggestions.push(Suggestion { dial, strength })
     }
