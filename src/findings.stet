@@ -15,11 +15,48 @@ pub data Finding {
   peak_tick: Int,
 }
 
-// Follows one limit of one leg through a cue.
-type Watch { leg: LegIndex, limit: Limit, findings: List<Finding> = [] }
+pub spec fn Finding.covers(self, leg: Int, limit: Limit, tick: Int) -> Bool {
+  @leg == leg and @limit == limit and @first_tick <= tick <= @last_tick
+}
 
-// Ticks have to come in order.
-fn Watch.observe(edit self, tick: Int, reading: Reading, limits: Limits) {
+// Two findings for the same leg and limit have a tick between them.
+pub spec fn are_apart(a: Finding, b: Finding) -> Bool {
+  a.leg != b.leg
+    or a.limit != b.limit
+    or a.last_tick + 1 < b.first_tick
+    or b.last_tick + 1 < a.first_tick
+}
+
+pub fn is_failing(platform: Platform, cue: Cue, leg: LegIndex, limit: Limit, tick: Int) -> Bool {
+  limit.is_broken(motion.readings_at(platform, cue, tick)[leg], platform.legs[leg].limits)
+}
+
+// Follows one limit of one leg through a cue.
+type Watch { leg: LegIndex, limit: Limit, ticks_seen: Int = 0, findings: List<Finding> = [] }
+  claim @ticks_seen >= 0
+  claim every each in @findings {
+    each.leg == @leg
+      and each.limit == @limit
+      and 0 <= each.first_tick <= each.last_tick < @ticks_seen
+  }
+  claim every later in 0..@findings.size {
+    every earlier in 0..later {
+      @findings[earlier].last_tick + 1 < @findings[later].first_tick
+    }
+  }
+
+spec fn Watch.covers(self, tick: Int) -> Bool {
+  any each in @findings { each.first_tick <= tick <= each.last_tick }
+}
+
+// Takes the reading at the next tick.
+fn Watch.observe(edit self, reading: Reading, limits: Limits) {
+  claim @leg == old @leg and @limit == old @limit and @ticks_seen == old @ticks_seen + 1
+  claim every earlier in 0..old @ticks_seen { @covers(earlier) == (old self).covers(earlier) }
+  claim @covers(old @ticks_seen) == @limit.is_broken(reading, limits)
+
+  tick = @ticks_seen
+  @ticks_seen += 1
   if not @limit.is_broken(reading, limits) { return }
 
   value = @limit.value(reading)
@@ -39,19 +76,104 @@ fn Watch.observe(edit self, tick: Int, reading: Reading, limits: Limits) {
   })
 }
 
-// The findings are in order of their first ticks, then of legs, and then of limits.
-pub fn find(platform: Platform, cue: Cue) -> List<Finding> {
+spec fn has_each_watch_once(watches: [Watch]) -> Bool {
+  watches.size == leg_count * 4
+    and every at, watch in watches { at == watch.leg * 4 + Int(watch.limit) }
+}
+
+fn watch_cue(platform: Platform, cue: Cue) -> List<Watch> {
+  claim has_each_watch_once(result)
+  claim every watch in result { watch.ticks_seen == cue.tick_count(platform.tick_hz) }
+  claim every watch in result {
+    every tick in 0..watch.ticks_seen {
+      watch.covers(tick) == is_failing(platform, cue, watch.leg, watch.limit, tick)
+    }
+  }
+
   var watches = List<Watch>()
   for leg in 0..leg_count {
     for limit in Limit.all { watches.push(Watch { leg, limit }) }
   }
 
   for tick in 0..cue.tick_count(platform.tick_hz) {
+    invariant has_each_watch_once(watches)
+    invariant every watch in watches { watch.ticks_seen == tick }
+    invariant every watch in watches {
+      every seen in 0..watch.ticks_seen {
+        watch.covers(seen) == is_failing(platform, cue, watch.leg, watch.limit, seen)
+      }
+    }
+
     readings = motion.readings_at(platform, cue, tick)
     for edit watch in watches {
-      watch.observe(tick, readings[watch.leg], platform.legs[watch.leg].limits)
+      watch.observe(readings[watch.leg], platform.legs[watch.leg].limits)
     }
   }
 
-  watches.flat_map(watch => watch.findings).sorted_by(finding => finding.first_tick)
+  watches
+}
+
+spec fn are_all_apart(findings: [Finding]) -> Bool {
+  every later in 0..findings.size {
+    every earlier in 0..later { are_apart(findings[earlier], findings[later]) }
+  }
+}
+
+fn gather(watches: [Watch]) -> List<Finding> {
+  proved require has_each_watch_once(watches)
+
+  claim every each in result {
+    any watch in watches {
+      any own in watch.findings { identical(own, each) }
+    }
+  }
+
+  claim every watch in watches {
+    every own in watch.findings {
+      any each in result { identical(own, each) }
+    }
+  }
+
+  claim are_all_apart(result)
+
+  var all = List<Finding>()
+  for at, watch in watches {
+    invariant every each in all { each.leg * 4 + Int(each.limit) < at }
+    invariant are_all_apart(all)
+
+    all.extend(watch.findings)
+  }
+
+  spec unsorted = all
+  sorted = all.sorted_by(finding => finding.first_tick)
+  proof permutation_all_pairs(unsorted, sorted, (a, b) => are_apart(a, b))
+  proof permutation_has_same_items(unsorted, sorted)
+  sorted
+}
+
+// The findings are in order of their first ticks, then of legs, and then of limits.
+pub fn find(platform: Platform, cue: Cue) -> List<Finding> {
+  claim every each in result {
+    0 <= each.first_tick <= each.last_tick < cue.tick_count(platform.tick_hz)
+  }
+
+  claim every leg: LegIndex {
+    every limit: Limit {
+      every tick in 0..cue.tick_count(platform.tick_hz) {
+        is_failing(platform, cue, leg, limit, tick)
+          == any each in result { each.covers(leg, limit, tick) }
+      }
+    }
+  }
+
+  claim are_all_apart(result)
+
+  watches = watch_cue(platform, cue)
+  prove every leg: LegIndex {
+    every limit: Limit {
+      watches[leg * 4 + Int(limit)].leg == leg and watches[leg * 4 + Int(limit)].limit == limit
+    }
+  }
+
+  gather(watches)
 }

@@ -45,6 +45,7 @@ pub spec fn is_within(reading: Reading, limits: Limits) -> Bool {
 
 pub fn breaks_none(reading: Reading, limits: Limits) -> Bool {
   claim result == is_within(reading, limits)
+  claim result == every limit: Limit { not limit.is_broken(reading, limits) }
 
   not Limit.all.any(limit => limit.is_broken(reading, limits))
 }
