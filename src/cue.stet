@@ -34,7 +34,17 @@ fn Layer.pose_at(self, tick: Int, tick_hz: Positive) -> Pose {
 
 fn scaled(pose: Pose, strength: Percent) -> Pose { pose * (F64(strength) / 100.0) }
 
+spec fn sum_of(poses: [Pose]) -> Pose {
+  last = poses.last() else return pose.neutral
+  sum_of(poses[..poses.size - 1]) + last
+}
+
 pub fn Cue.pose_at(self, tick: Int, tick_hz: Positive) -> Pose {
+  claim identical(
+    result,
+    scaled(sum_of(@layers.map(layer => layer.pose_at(tick, tick_hz))), @strength),
+  )
+
   var total = pose.neutral
   for layer in @layers { total += layer.pose_at(tick, tick_hz) }
   scaled(total, @strength)

@@ -2,7 +2,7 @@
 import ./cue { Cue }
 import ./limit { Limit }
 import ./motion { Reading }
-import ./platform { LegIndex, Limits, Platform }
+import ./platform { LegIndex, Lengths, Limits, Platform, leg_count }
 
 // A share of 1 is exactly at the limit.
 pub data Strain { leg: LegIndex, limit: Limit, tick: Int, value: F64, share: F64 }
@@ -14,18 +14,87 @@ fn share(limit: Limit, reading: Reading, limits: Limits, neutral_length: F64) ->
   (limit.value(reading) - at_rest) / (limit.bound(limits) - at_rest)
 }
 
+fn share_at(platform: Platform, cue: Cue, leg: LegIndex, limit: Limit, tick: Int) -> F64 {
+  reading = motion.readings_at(platform, cue, tick)[leg]
+  share(limit, reading, platform.legs[leg].limits, motion.neutral_lengths(platform)[leg])
+}
+
 // A tie goes to the earliest tick, then to the first leg, and then to the first limit. Returns none
 // if no leg moves.
 pub fn find_worst(platform: Platform, cue: Cue) -> Strain? {
+  claim if result is some(found) {
+    0 <= found.tick < cue.tick_count(platform.tick_hz)
+      and found.share == share_at(platform, cue, found.leg, found.limit, found.tick)
+  }
+
+  claim every tick in 0..cue.tick_count(platform.tick_hz) {
+    every leg: LegIndex {
+      every limit: Limit {
+        not (share_at(platform, cue, leg, limit, tick) > (result?.share else 0.0))
+      }
+    }
+  }
+
   neutral_lengths = motion.neutral_lengths(platform)
   var worst: Strain? = none
   for tick in 0..cue.tick_count(platform.tick_hz) {
-    for leg, reading in motion.readings_at(platform, cue, tick) {
-      for limit in Limit.all {
-        used = share(limit, reading, platform.legs[leg].limits, neutral_lengths[leg])
-        if used > (worst?.share else 0.0) {
-          worst = Strain { leg, limit, tick, value: limit.value(reading), share: used }
+    invariant (worst?.share else 0.0) >= 0.0
+    invariant every seen in 0..tick {
+      every leg: LegIndex {
+        every limit: Limit {
+          not (share_at(platform, cue, leg, limit, seen) > (worst?.share else 0.0))
         }
+      }
+    }
+
+    readings = motion.readings_at(platform, cue, tick)
+    if find_over(worst?.share else 0.0, platform, neutral_lengths, readings, tick) is some(worse) {
+      worst = worse
+    }
+  }
+
+  worst
+}
+
+// Returns the largest strain at one tick, if its share is over the threshold.
+fn find_over(
+  threshold: F64,
+  platform: Platform,
+  neutral_lengths: Lengths,
+  readings: [Reading; leg_count],
+  tick: Int,
+) -> Strain? {
+  claim if result is some(found) {
+    found.tick == tick
+      and found.share > threshold
+      and found.share == share(
+        found.limit,
+        readings[found.leg],
+        platform.legs[found.leg].limits,
+        neutral_lengths[found.leg],
+      )
+  }
+
+  claim every leg: LegIndex {
+    every limit: Limit {
+      not (share(limit, readings[leg], platform.legs[leg].limits, neutral_lengths[leg])
+        > (result?.share else threshold))
+    }
+  }
+
+  var worst: Strain? = none
+  for leg, reading in readings {
+    invariant every seen in 0..leg {
+      every limit: Limit {
+        not (share(limit, readings[seen], platform.legs[seen].limits, neutral_lengths[seen])
+          > (worst?.share else threshold))
+      }
+    }
+
+    for limit in Limit.all {
+      used = share(limit, reading, platform.legs[leg].limits, neutral_lengths[leg])
+      if used > (worst?.share else threshold) {
+        worst = Strain { leg, limit, tick, value: limit.value(reading), share: used }
       }
     }
   }
