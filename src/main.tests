@@ -86,6 +86,19 @@ test "the report says when no strength helps" with scenarios {
   })
 }
 
+test "a failing cue's report points out an effect that jumps" with scenarios {
+  (rows, note) = each(
+    ("0,30\n1,0", "begins away from neutral, so it jumps at 2.000 s."),
+    ("0,0\n1,30", "ends away from neutral, so it jumps at 3.000 s."),
+  )
+  with_cues(`{"name": "Step", "effects": [{"file": "step.csv", "start_s": 2}]}`, () => {
+    write_file("show/step.csv", "time_s,heave_mm\n{rows}")
+    result = run_on_cues()
+    expect result.stdout.count("Note:") == 1
+    expect result.stdout.contains("  Note: effect 1 (step.csv) {note}\n")
+  })
+}
+
 test "a cue's name can't send codes to the terminal" with scenarios {
   with_cues(bump.replace("Bump", `\u001b[2J`), () => {
     result = run_on_cues()

@@ -5,6 +5,7 @@ import ./cue { Cue }
 import ./findings { Finding }
 import ./motion { places }
 import ./platform { Platform }
+import ./pose
 import ./strain { Strain }
 import ./strength { Suggestion }
 import ./verdict { Verdict }
@@ -17,6 +18,7 @@ pub fn describe(platform: Platform, cue: Cue, verdict: Verdict) -> Text {
 
   var text = "FAIL {name}: {verdict.findings.size.with_noun("finding", "findings")} in {ticks}\n"
   for line in findings_table(platform, verdict.findings).lines() { text.add("  {line}\n") }
+  for note in jump_notes(cue) { text.add("  {note}\n") }
   text.add(worst)
   for suggestion in verdict.suggestions { text.add("  {describe_suggestion(cue, suggestion)}\n") }
   if verdict.suggestions.is_empty() { text.add("  No lower strength passes, down to 1%.\n") }
@@ -45,6 +47,25 @@ fn findings_table(platform: Platform, findings: [Finding]) -> Text {
   unicode.format_table(rows, [:left, :left, :right, :left, :right, :left, :right])
 }
 
+// A jump isn't among an effect's rows, so without these its findings would be hard to explain.
+fn jump_notes(cue: Cue) -> List<Text> {
+  var notes = List<Text>()
+  for at, layer in cue.layers {
+    for (verb, keyframe) in [("begins", layer.effect.first()), ("ends", layer.effect.last())] {
+      if keyframe.pose == pose.neutral { continue }
+      time = (layer.start + keyframe.time).to_fixed(3)
+      notes.push("Note: {layer_name(cue, at)} {verb} away from neutral, so it jumps at {time} s.")
+    }
+  }
+
+  notes
+}
+
+// A cue may play one file twice, so an effect is named by its position too.
+fn layer_name(cue: Cue, at: Size) -> Text {
+  "effect {at + 1} ({printf.replace_control_chars(cue.layers[at].name)})"
+}
+
 fn describe_worst(platform: Platform, worst: Strain?) -> Text {
   strain = worst else return "No leg moves."
   used = "{percent(strain.share)} of its {strain.limit.allowance}"
@@ -52,11 +73,10 @@ fn describe_worst(platform: Platform, worst: Strain?) -> Text {
   "Worst leg: {strain.leg + 1}, at {used} ({value} at {seconds(platform, strain.tick)} s)."
 }
 
-// A cue may play one file twice, so an effect is named by its position too.
 fn describe_suggestion(cue: Cue, suggestion: Suggestion) -> Text {
   subject = match suggestion.dial {
     :whole_cue => "the whole cue"
-    :layer(at) => "only effect {at + 1} ({printf.replace_control_chars(cue.layers[at].name)})"
+    :layer(at) => "only {layer_name(cue, at)}"
   }
 
   "Passes if {subject} is turned down to {suggestion.strength}%."
