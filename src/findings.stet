@@ -76,6 +76,7 @@ fn Watch.observe(edit self, reading: Reading, limits: Limits) {
   })
 }
 
+// There's a watch for each of the four limits of each leg, in that order.
 spec fn has_each_watch_once(watches: [Watch]) -> Bool {
   watches.size == leg_count * 4
     and every at, watch in watches { at == watch.leg * 4 + Int(watch.limit) }
@@ -119,6 +120,7 @@ spec fn are_all_apart(findings: [Finding]) -> Bool {
   }
 }
 
+// Puts the watches' findings into one list, without adding or losing any.
 fn gather(watches: [Watch]) -> List<Finding> {
   proved require has_each_watch_once(watches)
 
@@ -138,8 +140,8 @@ fn gather(watches: [Watch]) -> List<Finding> {
 
   var all = List<Finding>()
   for at, watch in watches {
+    // What's gathered so far is about other legs or limits than this watch's.
     invariant every each in all { each.leg * 4 + Int(each.limit) < at }
-    invariant are_all_apart(all)
 
     all.extend(watch.findings)
   }
@@ -147,7 +149,6 @@ fn gather(watches: [Watch]) -> List<Finding> {
   spec unsorted = all
   sorted = all.sorted_by(finding => finding.first_tick)
   proof permutation_all_pairs(unsorted, sorted, (a, b) => are_apart(a, b))
-  proof permutation_has_same_items(unsorted, sorted)
   sorted
 }
 
@@ -157,6 +158,7 @@ pub fn find(platform: Platform, cue: Cue) -> List<Finding> {
     0 <= each.first_tick <= each.last_tick < cue.tick_count(platform.tick_hz)
   }
 
+  // Every failing tick is in a finding, and no passing tick is.
   claim every leg: LegIndex {
     every limit: Limit {
       every tick in 0..cue.tick_count(platform.tick_hz) {
@@ -166,6 +168,7 @@ pub fn find(platform: Platform, cue: Cue) -> List<Finding> {
     }
   }
 
+  // So consecutive failing ticks are in the same finding, and in no other.
   claim are_all_apart(result)
 
   watches = watch_cue(platform, cue)

@@ -14,6 +14,7 @@ fn share(limit: Limit, reading: Reading, limits: Limits, neutral_length: F64) ->
   (limit.value(reading) - at_rest) / (limit.bound(limits) - at_rest)
 }
 
+// The claims below use this. The search measures all six legs at once.
 fn share_at(platform: Platform, cue: Cue, leg: LegIndex, limit: Limit, tick: Int) -> F64 {
   reading = motion.readings_at(platform, cue, tick)[leg]
   share(limit, reading, platform.legs[leg].limits, motion.neutral_lengths(platform)[leg])
@@ -38,7 +39,6 @@ pub fn find_worst(platform: Platform, cue: Cue) -> Strain? {
   neutral_lengths = motion.neutral_lengths(platform)
   var worst: Strain? = none
   for tick in 0..cue.tick_count(platform.tick_hz) {
-    invariant (worst?.share else 0.0) >= 0.0
     invariant every seen in 0..tick {
       every leg: LegIndex {
         every limit: Limit {

@@ -71,10 +71,6 @@ fn highest_passing(platform: Platform, cue: Cue, dial: Dial, edit suspects: List
   }
 
   for strength in reverse 1..dial.setting(cue) {
-    invariant every higher in strength..dial.setting(cue) {
-      not passes_at(platform, cue, dial, higher)
-    }
-
     weaker = dial.turned_to(strength, copy cue)  // The copy shares its effects.
     tick_count = weaker.tick_count(platform.tick_hz)
     if suspects.any(tick => 0 <= tick < tick_count and not tick_passes(platform, weaker, tick)) {
