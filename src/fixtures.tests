@@ -1,9 +1,8 @@
 // Platforms and cues that the tests share.
-import arrays
 import vectors { vec3 }
 import ./cue { Cue, Layer }
 import ./effect
-import ./platform { Leg, Limits, Platform }
+import ./platform { Leg, Limits, Platform, per_leg }
 
 // Six upright legs, each 1,000 mm long at neutral, so that heave is exactly a leg's change in
 // length. A tick is 0.1 s, so a leg may move 20 mm in a tick, and change that by 15 mm in the next.
@@ -27,10 +26,9 @@ pub fn upright_platform() -> Platform {
   Platform {
     tick_hz: 10.0,
     pivot: vec3(0.0, 0.0, 1000.0),
-    legs: arrays.map(joints, ((x, y)) => Leg {
-      base: vec3(x, y, 0.0),
-      cabin: vec3(x, y, 0.0),
-      limits,
+    legs: per_leg(leg => {
+      (x, y) = joints[leg]
+      Leg { base: vec3(x, y, 0.0), cabin: vec3(x, y, 0.0), limits }
     }),
   }
 }

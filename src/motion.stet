@@ -1,7 +1,6 @@
 // Each leg's length, speed and acceleration at a tick of a cue.
-import arrays
 import ./cue { Cue }
-import ./platform { Lengths, Platform, leg_count }
+import ./platform { Lengths, Platform, leg_count, per_leg }
 import ./pose
 
 // These are in millimeters and seconds. Speed is positive while the leg extends.
@@ -19,7 +18,7 @@ pub fn readings_at(platform: Platform, cue: Cue, tick: Int) -> [Reading; leg_cou
   previous = platform.lengths(cue.pose_at(tick - 1, hz))
   current = platform.lengths(cue.pose_at(tick, hz))
 
-  arrays.map([0, 1, 2, 3, 4, 5], leg => {
+  per_leg(leg => {
     previous_speed = (previous[leg] - earlier[leg]) * hz
     speed = (current[leg] - previous[leg]) * hz
     Reading {
@@ -31,5 +30,6 @@ pub fn readings_at(platform: Platform, cue: Cue, tick: Int) -> [Reading; leg_cou
 }
 
 pub fn neutral_lengths(platform: Platform) -> Lengths {
-  arrays.map(platform.lengths(pose.neutral), length => length.round_to(places))
+  lengths = platform.lengths(pose.neutral)
+  per_leg(leg => lengths[leg].round_to(places))
 }

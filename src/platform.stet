@@ -1,5 +1,4 @@
 // The platform's geometry and limits, and the leg lengths that a pose needs.
-import arrays
 import ./input { Positive }
 import ./pose { Point, Pose }
 
@@ -18,7 +17,9 @@ pub data Leg { base: Point, cabin: Point, limits: Limits }
 // The pivot is the point that the cabin tilts about, in the floor's frame, at neutral.
 pub data Platform { tick_hz: Positive, pivot: Point, legs: [Leg; leg_count] }
 
+pub fn per_leg<T>(f: fn(LegIndex) -> T) -> [T; leg_count] { [f(0), f(1), f(2), f(3), f(4), f(5)] }
+
 pub fn Platform.lengths(self, pose: Pose) -> Lengths {
   placement = pose.placement()
-  arrays.map(@legs, leg => (@pivot + placement.move(leg.cabin) - leg.base).length())
+  per_leg(leg => (@pivot + placement.move(@legs[leg].cabin) - @legs[leg].base).length())
 }

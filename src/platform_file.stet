@@ -1,10 +1,9 @@
 // Reads the JSON file that describes a platform.
-import arrays
 import json { Json }
 import vectors { vec3 }
 import ./input { Mistake, Number, Positive }
 import ./motion
-import ./platform { Leg, Limits, Platform, leg_count }
+import ./platform { Leg, Limits, Platform, leg_count, per_leg }
 import ./pose { Point }
 
 type Coordinates = [Number; 3]
@@ -42,7 +41,7 @@ pub fn parse(text: Str) -> Platform {
   platform = Platform {
     tick_hz: file.tick_hz,
     pivot: point(file.pivot_mm),
-    legs: arrays.map(file.legs, entry => entry.leg(file.limits)),
+    legs: per_leg(leg => file.legs[leg].leg(file.limits)),
   }
 
   check_neutral(platform)

@@ -1,4 +1,3 @@
-import arrays
 import extra/space
 
 fn is_near(a: Point, b: Point) -> Bool { (a - b).length() < 1e-9 }
@@ -19,7 +18,7 @@ test "a tilt doesn't turn the direction of a shift" {
 }
 
 test "turning agrees with a library's quaternions" (angles: [i16; 3], parts: [i8; 3]) {
-  [roll, pitch, yaw] = arrays.map(angles, angle => F64(angle) / 7.0)
+  (roll, pitch, yaw) = (F64(angles[0]) / 7.0, F64(angles[1]) / 7.0, F64(angles[2]) / 7.0)
   point = vec3(F64(parts[0]), F64(parts[1]), F64(parts[2]))
   turn = space.Quat.from_euler(:zyx, yaw.to_radians(), pitch.to_radians(), roll.to_radians())
   expect is_near(Pose { roll, pitch, yaw }.placement().move(point), turn.rotate(point))

@@ -1,7 +1,6 @@
 // Compares whole verdicts with a slow model, which is written from the spec and NOTES.md. The model
 // counts time in whole numbers, turns joints with a library's quaternions, keeps every reading and
 // reruns every strength, and calls none of the program's code.
-import arrays
 import vectors { vec3 }
 import extra/space
 import ./cue { Layer, Percent }
@@ -66,9 +65,9 @@ fn Script.model_axis(self, axis: Int, tick: Int) -> F64 {
 }
 
 fn Scene.model_length(self, platform: Platform, leg: Int, tick: Int) -> F64 {
-  [x, y, z, roll, pitch, yaw] = arrays.map([0, 1, 2, 3, 4, 5], axis => {
+  [x, y, z, roll, pitch, yaw] = List.filled_by(6, axis => {
     @scripts.sum(script => script.model_axis(axis, tick)) * F64(@strength) / 100.0
-  })
+  }) else panic("there are six axes")
 
   turn = space.Quat.from_euler(:zyx, yaw.to_radians(), pitch.to_radians(), roll.to_radians())
   top = turn.rotate(platform.legs[leg].cabin) + vec3(x, y, z) + platform.pivot
