@@ -37,7 +37,7 @@ data OwnLimits is Json {
 }
 
 pub fn parse(text: Str) -> Platform {
-  file = json.decode_strict<PlatformFile>(text) catch e { fail Mistake { message: "{e}" } }
+  file = input.decode_json<PlatformFile>(text)
   platform = Platform {
     tick_hz: file.tick_hz,
     pivot: point(file.pivot_mm),

@@ -30,6 +30,10 @@ test "a leg's own limits replace just those, for just that leg" {
   expect with_own_limits(`{"max_length_mm": 1050, "max_acceleration_mm_s2": 70}`) == expected
 }
 
+test "a syntax error is given by its line" {
+  expect mistake_with(`: 200,`, `: 200,,`) == "line 7: this isn't valid JSON"
+}
+
 test "a missing or misspelled limit is refused" {
   expect mistake_with(`"max_speed_mm_s": 200,`, "") == `"limits.max_speed_mm_s": is needed`
   expect mistake_with(second_leg, second_leg + `, "limits": {"max_speed": 5}`)

@@ -12,7 +12,7 @@ pub type CueEntries = List<CueEntry> where not it.is_empty(), "must list a cue"
 pub type EffectEntries = List<EffectEntry> where not it.is_empty(), "must list an effect"
 
 pub fn parse(source: [u8]) -> Sheet {
-  sheet = json.decode_strict<Sheet>(source) catch e { fail Mistake { message: "{e}" } }
+  sheet = input.decode_json<Sheet>(source)
 
   var names = Set<Text>()
   for cue in sheet.cues {
