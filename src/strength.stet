@@ -1,5 +1,5 @@
 // Finds a reduced strength at which a cue passes.
-import ./cue { Cue, Percent }
+import ./cue { Cue, Layer, Percent }
 import ./limit
 import ./motion
 import ./platform { Platform, leg_count }
@@ -18,7 +18,14 @@ fn Dial.setting(self, cue: Cue) -> Percent {
 
 // Returns the cue that the sheet would give if this strength were written in it.
 pub fn Dial.turned_to(self, strength: Percent, take cue: Cue) -> Cue {
-  claim @setting(result) == strength
+  claim if self is :whole_cue { identical(result, Cue { ..old cue, strength }) }
+  claim if self is :layer(turned) {
+    result.strength == (old cue).strength
+      and result.layers.size == (old cue).layers.size
+      and every at, layer in (old cue).layers {
+        identical(result.layers[at], if at == turned { Layer { ..layer, strength } } else { layer })
+      }
+  }
 
   match self {
     :whole_cue => cue.strength = strength

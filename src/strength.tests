@@ -1,4 +1,3 @@
-import ./cue { Layer }
 import ./fixtures { heave_cue, layer_of, upright_platform }
 
 fn swell(height: Int) -> Layer { layer_of("time_s,heave_mm\n0,0\n4,{height}\n8,0") }
