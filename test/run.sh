@@ -39,5 +39,11 @@ expect_exit 0 "$PROGRAM" "$example/platform.json" show/cues.json
 expect_exit 2 "$PROGRAM" missing.json show/cues.json
 expect_text err 'missing.json: no such file or folder'
 
+# A report that can't be written mustn't look like a pass.
+if [ -w /dev/full ]; then
+  expect_exit 3 sh -c '"$@" > /dev/full' sh "$PROGRAM" "$example/platform.json" show/cues.json
+  expect_text err 'the output is incomplete'
+fi
+
 expect_exit 0 "$PROGRAM" --help
 expect_text out usage
