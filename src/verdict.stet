@@ -12,6 +12,10 @@ pub fn Verdict.passes(self) -> Bool { @findings.is_empty() }
 
 pub fn check(platform: Platform, cue: Cue) -> Verdict {
   claim identical(result.findings, findings.find(platform, cue))
+  claim identical(result.worst, strain.find_worst(platform, cue))
+  claim result.passes()
+    or (result.worst is some(worst_strain)
+      and result.suggestions == strength.suggest(platform, cue, worst_strain.tick))
 
   // A cue passes exactly when every leg is within all of its limits at every tick.
   claim result.passes() == every tick in 0..cue.tick_count(platform.tick_hz) {
