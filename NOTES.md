@@ -22,3 +22,29 @@
 4. Any reduced strength that is suggested has been rerun and passes at every tick.
 5. No leg comes closer to a limit, or goes further past one, than the leg that's called the worst.
 6. A mistake in a file is refused, and never read as "no movement" or "no limit".
+
+## Other rules
+
+- Only the cues in the sheet are checked. To check an effect alone too, give it a cue of its own.
+- The cabin is at rest at neutral before tick 0. A cue runs until two ticks after its last effect's
+  last tick, when the cabin is at rest there again.
+- Effects are added one axis at a time, angles included. The cabin then turns by yaw, pitch and roll
+  in that order, each about its own axes. Angles don't wrap, so 359 to 1 goes the long way around.
+- Only ticks are checked, so a movement that's wholly between two ticks isn't seen. An effect's first
+  or last row counts as on a tick if it's within a millionth of a tick of it.
+- Speed is the change in length since the tick before, and acceleration is the change in speed since
+  then. So a corner in an effect shows as acceleration one tick after its row.
+- Lengths, speeds and accelerations are each rounded to 0.001 before they're judged, and one that's
+  exactly at its limit passes.
+- Too short and too long are separate limits. Speed and acceleration are each one limit for both
+  directions.
+- Findings are listed by first tick, then leg, then limit. Ticks count from 0, and legs from 1.
+- A leg's share of its travel is how far it has gone from its neutral length, out of the room on that
+  side. A tie for the worst leg goes to the earliest tick, and then to the lowest leg.
+- A cue's strength multiplies its effects' own. A suggestion replaces the strength in the sheet, has no
+  safety margin, and says nothing about lower strengths, which can fail if effects cancel each other.
+- A failing cue's report has a note for each effect that begins or ends away from neutral.
+- A file is refused for an unknown field or column, a blank cell, a number beyond a billion, a negative
+  time, times that don't rise, an effect with fewer than two rows, a sheet or a cue with nothing in it,
+  two cues with one name, or a leg whose neutral length isn't strictly inside its travel. Nothing is
+  checked until every file has been read.
