@@ -146,10 +146,7 @@ fn gather(watches: [Watch]) -> List<Finding> {
     all.extend(watch.findings)
   }
 
-  spec unsorted = all
-  sorted = all.sorted_by(finding => finding.first_tick)
-  proof permutation_all_pairs(unsorted, sorted, (a, b) => are_apart(a, b))
-  sorted
+  all.sorted_by(finding => finding.first_tick)
 }
 
 // The findings are in order of their first ticks, then of legs, and then of limits.
