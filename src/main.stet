@@ -29,11 +29,7 @@ table Exit    | code: u8 {
 }
 
 fn load_cues() -> List<Cue> {
-  sheet = settings.load(() => {
-    options = cli.given<Options>() catch _ { panic("main has already read the command line") }
-    files.load_sheet(options.sheet.setting())
-  })
-
+  sheet = settings.load(() => files.load_sheet(cli.given<Options>().sheet.setting()))
   sheet.load_cues()
 }
 
@@ -71,6 +67,7 @@ fn main() -> u8 {
   options = cli.read<Options>("cuecheck") catch e { return cli.report(e) }
   exit = run(options) catch e {
     return match e {
+      cli.Error(usage) => cli.report(usage)
       BadInput(bad) => report_error(:bad_input, bad.message)
       io.Error(reason) => report_error(:output_lost, "the output is incomplete: {reason}")
     }
