@@ -43,6 +43,8 @@
   side. A tie for the worst leg goes to the earliest tick, and then to the lowest leg.
 - A cue's strength multiplies its effects' own. A suggestion replaces the strength in the sheet, has no
   safety margin, and says nothing about lower strengths, which can fail if effects cancel each other.
+- An effect that plays alone gets a suggestion of its own only if the whole cue has none, as can
+  happen when the sheet has already turned the cue down.
 - A failing cue's report has a note for each effect that begins or ends away from neutral.
 - A file is refused for an unknown field or column, a blank cell, a number beyond a billion, a negative
   time, times that don't rise, an effect with fewer than two rows, a sheet or a cue with nothing in it,

@@ -91,6 +91,10 @@ fn highest_passing(platform: Platform, cue: Cue, dial: Dial, edit suspects: List
   none
 }
 
+spec fn has_dial(suggestions: [Suggestion], dial: Dial) -> Bool {
+  any each in suggestions { each.dial == dial }
+}
+
 // Each suggestion mends the cue by itself. The worst tick only makes the search quicker.
 pub fn suggest(platform: Platform, cue: Cue, worst_tick: Int) -> List<Suggestion> {
   claim every each in result {
@@ -103,24 +107,37 @@ pub fn suggest(platform: Platform, cue: Cue, worst_tick: Int) -> List<Suggestion
     }
   }
 
-  // If any lower strength of the whole cue passes, there's a suggestion.
-  claim if result.is_empty() {
-    every lower in 1..cue.strength { not passes_at(platform, cue, :whole_cue, lower) }
+  // If any lower strength of the whole cue passes, there's a suggestion for it.
+  claim every lower in 1..cue.strength {
+    if passes_at(platform, cue, :whole_cue, lower) { has_dial(result, :whole_cue) }
   }
 
-  var dials: List<Dial> = [:whole_cue]
-  if cue.layers.size > 1 {
-    for at in 0..cue.layers.size { dials.push(:layer(at)) }
+  // The same goes for each effect, unless it plays alone and the whole cue has a suggestion.
+  claim every at, layer in cue.layers {
+    every lower in 1..layer.strength {
+      if passes_at(platform, cue, :layer(at), lower) {
+        has_dial(result, :layer(at)) or (cue.layers.size == 1 and has_dial(result, :whole_cue))
+      }
+    }
   }
 
   var suggestions = List<Suggestion>(), suspects: List<Int> = [worst_tick]
-  for tried, dial in dials {
-    invariant if tried > 0 and suggestions.is_empty() {
-      every lower in 1..cue.strength { not passes_at(platform, cue, :whole_cue, lower) }
+  if highest_passing(platform, cue, :whole_cue, edit suspects) is some(strength) {
+    suggestions.push(Suggestion { dial: :whole_cue, strength })
+
+    // Turning down a lone effect would be the same advice again.
+    if cue.layers.size == 1 { return suggestions }
+  }
+
+  for at in 0..cue.layers.size {
+    invariant every tried in 0..at {
+      every lower in 1..cue.layers[tried].strength {
+        if passes_at(platform, cue, :layer(tried), lower) { has_dial(suggestions, :layer(tried)) }
+      }
     }
 
-    if highest_passing(platform, cue, dial, edit suspects) is some(strength) {
-      suggestions.push(Suggestion { dial, strength })
+    if highest_passing(platform, cue, :layer(at), edit suspects) is some(strength) {
+      suggestions.push(Suggestion { dial: :layer(at), strength })
     }
   }
 

@@ -17,6 +17,13 @@ test "nothing is suggested if even 1% fails" {
   expect suggestions(heave_cue([0, 751, 0])).is_empty()
 }
 
+test "a lone effect is turned down if the cue's own strength can't go low enough" {
+  // This passes at 0.75% of its full strength, which is 37.5% of the cue's 2%.
+  jolt = heave_cue([0, 1000, 0])
+  expect suggestions(Cue { ..jolt, strength: 2 }) == [(:layer(0), 37)]
+  expect suggestions(Cue { ..jolt, strength: 1 }) == [(:layer(0), 75)]
+}
+
 test "a suggestion replaces the sheet's strength, and doesn't multiply it" {
   expect suggestions(Cue { name: "turned", layers: [swell(200)], strength: 70 })
     == [(:whole_cue, 50)]

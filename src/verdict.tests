@@ -136,7 +136,7 @@ fn Scene.model_suggestions(self, platform: Platform) -> List<Suggestion> {
     }
   }
 
-  if @scripts.size == 1 { return suggestions }
+  if @scripts.size == 1 and not suggestions.is_empty() { return suggestions }
   for at, script in @scripts {
     var weaker = copy self
     for strength in reverse 1..script.strength {
