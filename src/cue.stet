@@ -59,3 +59,33 @@ pub fn Cue.tick_count(self, tick_hz: Positive) -> Int {
   for layer in @layers { last_tick = max(last_tick, layer.last_tick(tick_hz)) }
   last_tick + 3
 }
+
+// The cabin is at neutral before tick 0, in the cue's last two ticks, and ever after.
+pub proof fn is_neutral_outside(cue: Cue, tick: Int, tick_hz: Positive) {
+  require Int.min_value() <= tick <= Int.max_value()
+  require tick < 0 or tick >= cue.tick_count(tick_hz) - 2
+
+  claim if cue.pose_at(tick, tick_hz) returns posed { identical(posed, pose.neutral) }
+
+  if cue.pose_at(tick, tick_hz) returns _ {
+    poses = cue.layers.map(layer => layer.pose_at(tick, tick_hz))
+    prove every each in poses { identical(each, pose.neutral) }
+    neutral_poses_add_up(poses)
+    neutral_scales_to_neutral(cue.strength)
+  }
+}
+
+proof fn neutral_poses_add_up(poses: [Pose]) {
+  require every each in poses { identical(each, pose.neutral) }
+
+  claim identical(sum_of(poses), pose.neutral)
+
+  neutral_adds_nothing()
+  if poses.size > 0 { neutral_poses_add_up(poses[..poses.size - 1]) }
+}
+
+proof fn neutral_adds_nothing() { claim identical(pose.neutral + pose.neutral, pose.neutral) }
+
+proof fn neutral_scales_to_neutral(strength: Percent) {
+  claim identical(scaled(pose.neutral, strength), pose.neutral)
+}
