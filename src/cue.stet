@@ -15,10 +15,14 @@ pub data Cue { name: Text, layers: List<Layer>, strength: Percent = 100 }
 const tick_tolerance = 1e-6
 
 fn Layer.first_tick(self, tick_hz: Positive) -> Int {
+  claim never panics
+
   whole_ticks(((@start + @effect.first().time) * tick_hz - tick_tolerance).ceil())
 }
 
 fn Layer.last_tick(self, tick_hz: Positive) -> Int {
+  claim never panics
+
   whole_ticks(((@start + @effect.last().time) * tick_hz + tick_tolerance).floor())
 }
 
@@ -40,6 +44,7 @@ spec fn sum_of(poses: [Pose]) -> Pose {
 }
 
 pub fn Cue.pose_at(self, tick: Int, tick_hz: Positive) -> Pose {
+  claim never panics
   claim identical(
     result,
     scaled(sum_of(@layers.map(layer => layer.pose_at(tick, tick_hz))), @strength),
@@ -53,6 +58,7 @@ pub fn Cue.pose_at(self, tick: Int, tick_hz: Positive) -> Pose {
 // A cue runs from tick 0 until the cabin is at rest again. After the last effect's last tick, that
 // takes one tick to return to neutral, and one to stop there.
 pub fn Cue.tick_count(self, tick_hz: Positive) -> Int {
+  claim never panics
   claim every layer in @layers { result > layer.last_tick(tick_hz) + 2 }
 
   var last_tick = 0

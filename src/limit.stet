@@ -33,6 +33,14 @@ pub fn Limit.is_beyond(self, value: F64, bound: F64) -> Bool {
 }
 
 pub fn Limit.is_broken(self, reading: Reading, limits: Limits) -> Bool {
+  // A finding is filed under the limit that the reading really breaks.
+  claim result == not match self {
+    :min_length => limits.min_length <= reading.length
+    :max_length => reading.length <= limits.max_length
+    :speed => reading.speed.abs() <= limits.max_speed
+    :acceleration => reading.acceleration.abs() <= limits.max_acceleration
+  }
+
   @is_beyond(@value(reading), @bound(limits))
 }
 

@@ -59,6 +59,16 @@ pub fn neutral_lengths(platform: Platform) -> Lengths {
   per_leg(leg => lengths[leg].round_to(places))
 }
 
+// Every leg can move both ways from neutral.
+pub spec fn has_room_to_move(platform: Platform) -> Bool {
+  every leg: LegIndex {
+    limits = platform.legs[leg].limits
+    limits.min_length < neutral_lengths(platform)[leg] < limits.max_length
+      and limits.max_speed > 0.0
+      and limits.max_acceleration > 0.0
+  }
+}
+
 // Before tick 0 and after a cue's last tick, every leg stands still at its neutral length.
 pub proof fn is_at_rest_outside(platform: Platform, cue: Cue, tick: Int, leg: LegIndex) {
   require Int.min_value() + 2 <= tick <= Int.max_value()

@@ -37,6 +37,8 @@ data OwnLimits is Json {
 }
 
 pub fn parse(text: Str) -> Platform {
+  claim if succeeds { motion.has_room_to_move(result) }
+
   file = input.decode_json<PlatformFile>(text)
   platform = Platform {
     tick_hz: file.tick_hz,

@@ -60,6 +60,10 @@ fn first_failing_tick(platform: Platform, cue: Cue) -> Int? {
 }
 
 pub fn passes_at(platform: Platform, cue: Cue, dial: Dial, strength: Percent) -> Bool {
+  claim result == every tick in 0..dial.turned_to(strength, cue).tick_count(platform.tick_hz) {
+    tick_passes(platform, dial.turned_to(strength, cue), tick)
+  }
+
   first_failing_tick(platform, dial.turned_to(strength, cue)) is none
 }
 

@@ -1,7 +1,8 @@
 // All that the checker has to say about one cue.
 import ./cue { Cue }
 import ./findings { Finding }
-import ./limit { Limit }
+import ./limit { Limit, is_within }
+import ./motion
 import ./platform { LegIndex, Platform }
 import ./strain { Strain }
 import ./strength { Suggestion }
@@ -38,4 +39,32 @@ pub fn check(platform: Platform, cue: Cue) -> Verdict {
 
   worst_tick = worst?.tick else panic("a leg that breaks a limit has left neutral")
   Verdict { findings: found, worst, suggestions: strength.suggest(platform, cue, worst_tick) }
+}
+
+// A cue that passes never takes a leg past a limit, even at the ticks that weren't checked.
+pub proof fn a_pass_is_safe(platform: Platform, cue: Cue, leg: LegIndex, tick: Int) {
+  require motion.has_room_to_move(platform)
+  require Int.min_value() + 2 <= tick <= Int.max_value()
+
+  claim if check(platform, cue) returns verdict and verdict.passes() {
+    if motion.readings_at(platform, cue, tick) returns readings {
+      is_within(readings[leg], platform.legs[leg].limits)
+    }
+  }
+
+  if tick < 0 or tick >= cue.tick_count(platform.tick_hz) {
+    motion.is_at_rest_outside(platform, cue, tick, leg)
+  } else if check(platform, cue) returns verdict and verdict.passes() {
+    prove not findings.is_failing(platform, cue, leg, :min_length, tick)
+    prove not findings.is_failing(platform, cue, leg, :max_length, tick)
+    prove not findings.is_failing(platform, cue, leg, :speed, tick)
+    prove not findings.is_failing(platform, cue, leg, :acceleration, tick)
+  }
+}
+
+// Someone who takes a suggestion, and checks the cue again, gets a pass.
+pub proof fn a_suggestion_passes_when_taken(platform: Platform, cue: Cue, taken: Suggestion) {
+  claim if check(platform, cue) returns verdict and verdict.suggestions.has(taken) {
+    if check(platform, taken.dial.turned_to(taken.strength, cue)) returns rerun { rerun.passes() }
+  }
 }
