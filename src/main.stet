@@ -36,8 +36,21 @@ fn load_cues() -> List<Cue> {
 fn print(text: Str) { io.with_stdout(add => add(text)) }
 
 fn check_cues(platform: Platform, cues: [Cue]) -> Exit {
+  claim if succeeds {
+    result
+      == if every cue in cues { verdict.check(platform, cue).passes() } {
+        Exit.passed
+      } else {
+        Exit.failed
+      }
+  }
+
   var passed = 0
-  for cue in cues {
+  for at, cue in cues {
+    invariant 0 <= passed <= at
+    invariant (passed == at)
+      == every earlier in cues[..at] { verdict.check(platform, earlier).passes() }
+
     outcome = verdict.check(platform, cue)
     if outcome.passes() { passed += 1 }
     print("{report.describe(platform, cue, outcome)}\n")

@@ -10,6 +10,13 @@ pub data Strain { leg: LegIndex, limit: Limit, tick: Int, value: F64, share: F64
 // Travel is measured from the neutral length. That makes a leg at rest use none of any limit, and
 // lets travel be compared with speed, since both then grow about in step with a cue's strength.
 fn share(limit: Limit, reading: Reading, limits: Limits, neutral_length: F64) -> F64 {
+  // A leg that's within a limit never outranks one that breaks a limit.
+  claim if limits.min_length < neutral_length < limits.max_length
+      and limits.max_speed > 0.0
+      and limits.max_acceleration > 0.0 {
+    if limit.is_broken(reading, limits) { not (result < 1.0) } else { not (result > 1.0) }
+  }
+
   at_rest = limit.value(Reading { length: neutral_length, speed: 0.0, acceleration: 0.0 })
   (limit.value(reading) - at_rest) / (limit.bound(limits) - at_rest)
 }
@@ -26,6 +33,10 @@ pub fn find_worst(platform: Platform, cue: Cue) -> Strain? {
   claim if result is some(found) {
     0 <= found.tick < cue.tick_count(platform.tick_hz)
       and found.share == share_at(platform, cue, found.leg, found.limit, found.tick)
+      and identical(
+        found.value,
+        found.limit.value(motion.readings_at(platform, cue, found.tick)[found.leg]),
+      )
   }
 
   claim every tick in 0..cue.tick_count(platform.tick_hz) {
@@ -66,6 +77,7 @@ fn find_over(
 ) -> Strain? {
   claim if result is some(found) {
     found.tick == tick
+      and identical(found.value, found.limit.value(readings[found.leg]))
       and found.share > threshold
       and found.share == share(
         found.limit,
