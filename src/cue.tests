@@ -29,6 +29,20 @@ test "rows that fall on ticks are played, however their times round" (start: u8,
     == List.filled(Int(start) + Int(first), 0.0) + [5.0, 5.0, 0.0, 0.0]
 }
 
+test "a row counts as on a tick within a millionth of a tick, and no further" {
+  tick_hz = each(0.5, 10.0, 1000.0)
+  start = each(0.0, 2.0)
+  (miss, height) = each((0.0, 5.0), (0.9e-6, 5.0), (1.1e-6, 0.0), (0.05, 0.0))
+
+  // The first row is just after tick 3, and the last is just before tick 5.
+  rows = "{(3.0 - start + miss) / tick_hz},5\n{(5.0 - start - miss) / tick_hz},5"
+  layer = Layer { ..layer_of("time_s,heave_mm\n{rows}"), start: start / tick_hz }
+  cue = Cue { name: "near", layers: [layer] }
+  expect List.filled_by(7, tick => cue.pose_at(tick, tick_hz).heave)
+    == [0.0, 0.0, 0.0, height, 5.0, height, 0.0]
+  expect cue.tick_count(tick_hz) == if height == 0.0 { 7 } else { 8 }
+}
+
 test "the latest times at the fastest rate can still be counted" {
   layer = Layer { ..layer_of("time_s,heave_mm\n0,0\n1e9,0"), start: 1e9 }
   expect Cue { name: "long", layers: [layer] }.tick_count(1e9) == 2_000_000_000_000_000_003

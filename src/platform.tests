@@ -1,3 +1,4 @@
+import vectors { vec3 }
 import ./fixtures { upright_platform }
 
 test "a shift changes the lengths as Pythagoras says" {
@@ -12,4 +13,10 @@ test "the cabin tilts about the pivot" {
   lengths = upright_platform().lengths(Pose { roll: 90.0 })
   expect lengths[1].is_near(F64(500).hypot(1500.0), 1e-9)
   expect lengths[4].is_near(F64(500).hypot(500.0), 1e-9)
+}
+
+test "a pivot that's off the floor's center carries the cabin's joints with it" {
+  platform = Platform { ..upright_platform(), pivot: vec3(200.0, -300.0, 1000.0) }
+  expect platform.lengths(Pose { heave: -400.0 }) == [700.0; 6]
+  expect platform.lengths(Pose { surge: -200.0, sway: 300.0 }) == [1000.0; 6]
 }
