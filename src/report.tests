@@ -1,0 +1,81 @@
+// Each expected report here was worked out by hand.
+import ./cue { Layer }
+import ./fixtures { heave_cue, heave_layer, layer_of, upright_platform }
+import ./platform { Limits }
+import ./verdict
+
+fn report_on(platform: Platform, cue: Cue) -> Text {
+  describe(platform, cue, verdict.check(platform, cue))
+}
+
+fn notes_on(layers: List<Layer>) -> List<Text> {
+  report = report_on(upright_platform(), Cue { name: "cue", layers })
+  report.lines().filter(line => line.contains("Note:")).map(line => "{line.trim()}")
+}
+
+test "each finding has its own leg, fault, limit and unit" {
+  var platform = upright_platform()
+  platform.legs[1].limits.max_acceleration = 850.0
+  platform.legs[2].limits.max_speed = 45.5
+  platform.legs[3].limits.max_length = 1003.0
+  platform.legs[5].limits.min_length = 997.0
+  expect report_on(platform, heave_cue([0, -4, -5, -4, 0, 5, 0])) == """
+    FAIL cue: 4 findings in 9 ticks
+      ticks  seconds      leg  fault                     peak  limit       peak at
+      1-3    0.100-0.300    6  too short              995.000  997 mm      0.200 s
+      5-6    0.500-0.600    3  too fast                50.000  45.5 mm/s   0.500 s
+      5-5    0.500-0.500    4  too long              1005.000  1003 mm     0.500 s
+      6-6    0.600-0.600    2  accelerates too hard  1000.000  850 mm/s^2  0.600 s
+      Worst leg: 6, at 166.7% of its inward travel (995.000 mm at 0.200 s).
+      Passes if the whole cue is turned down to 60%.
+
+    """
+}
+
+test "the worst leg is named with the limit that it comes closest to" {
+  leg = each(0..6)
+  usual = upright_platform().legs[leg].limits
+  (limits, words) = each(
+    (Limits { ..usual, min_length: 995.0 }, "80.0% of its inward travel (996.000 mm at 0.300 s)"),
+    (
+      Limits { ..usual, max_length: 1004.0 },
+      "50.0% of its outward travel (1002.000 mm at 0.100 s)",
+    ),
+    (Limits { ..usual, max_speed: 40.0 }, "100.0% of its speed limit (40.000 mm/s at 0.300 s)"),
+    (
+      Limits { ..usual, max_acceleration: 800.0 },
+      "87.5% of its acceleration limit (700.000 mm/s^2 at 0.400 s)",
+    ),
+  )
+
+  var platform = upright_platform()
+  platform.legs[leg].limits = limits
+  expect report_on(platform, heave_cue([0, 2, 0, -4, -1, 0]))
+    == "PASS cue: 8 ticks\n  Worst leg: {leg + 1}, at {words}.\n"
+}
+
+test "a cue that doesn't move says so" {
+  expect report_on(upright_platform(), heave_cue([0, 0])) == "PASS cue: 4 ticks\n  No leg moves.\n"
+}
+
+test "a jump on any axis, either way, has a note that names its effect" {
+  axis = each("surge_mm", "sway_mm", "heave_mm", "roll_deg", "pitch_deg", "yaw_deg")
+  amount = each("0.001", "-30")
+  begins = "Note: effect 2 (step.csv) begins away from neutral, so it jumps at 2.500 s."
+  ends = "Note: effect 2 (step.csv) ends away from neutral, so it jumps at 3.000 s."
+  (first, last, notes) = each(
+    (amount, "0", "{begins}"),
+    ("0", amount, "{ends}"),
+    (amount, amount, "{begins} {ends}"),
+    ("-0", "0", ""),
+  )
+
+  step = layer_of("time_s,{axis}\n0.5,{first}\n0.7,1\n1,{last}")
+  failing = heave_layer([0, 200, 0])
+  expect notes_on([failing, Layer { ..step, name: "step.csv", start: 2.0 }]).join(" ") == notes
+}
+
+test "an effect's name can't send codes to the terminal" {
+  expect notes_on([Layer { ..heave_layer([200, 0]), name: "\u{1b}[2J" }])
+    == ["Note: effect 1 (\u{fffd}[2J) begins away from neutral, so it jumps at 0.000 s."]
+}
