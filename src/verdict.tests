@@ -3,52 +3,8 @@
 // reruns every strength, and calls none of the program's code.
 import vectors { vec3 }
 import extra/space
-import ./cue { Layer, Percent }
-import ./fixtures { layer_of, upright_platform }
 import ./limit { Limit }
-
-// Times are in steps of 0.05 s, which is half a tick, so that some rows fall between ticks.
-type Steps = Int where 0 <= it <= 9
-type Amount = Int where -60 <= it <= 60
-
-// The axes are surge, sway and heave in millimeters, and then roll, pitch and yaw in tenths of a
-// degree.
-data Row { pause: Steps, axes: [Amount; 6] }
-data Script { start: Steps, strength: Percent, rows: [Row; 4] }
-data Scene { strength: Percent, scripts: List<Script> } where 1 <= scripts.size <= 3
-
-fn Script.step_of(self, row: Int) -> Int { row + @rows[..=row].sum(each => each.pause) }
-
-fn Row.axis(self, axis: Int) -> F64 {
-  F64(@axes[axis]) / if axis < 3 { 1.0 } else { 10.0 }
-}
-
-// No two legs are alike, and all of them lean.
-fn crooked_platform() -> Platform {
-  var platform = upright_platform()
-  for leg in 0..6 {
-    platform.legs[leg].base += vec3(F64(leg) * 47.0 - 130.0, 90.0 - F64(leg) * 31.0, F64(leg))
-    platform.legs[leg].cabin.z = F64(leg) * 3.0 - 7.0
-    platform.legs[leg].limits.min_length = 960.0 - F64(leg)
-    platform.legs[leg].limits.max_length = 1050.0 + F64(leg)
-  }
-
-  platform
-}
-
-fn Scene.cue(self) -> Cue {
-  layers = @scripts.map(script => {
-    var csv = "time_s,surge_mm,sway_mm,heave_mm,roll_deg,pitch_deg,yaw_deg"
-    for at, row in script.rows {
-      csv.add("\n{F64(script.step_of(at)) / 20.0}")
-      for axis in 0..6 { csv.add(",{row.axis(axis)}") }
-    }
-
-    Layer { ..layer_of(csv), start: F64(script.start) / 20.0, strength: script.strength }
-  })
-
-  Cue { name: "generated", layers, strength: @strength }
-}
+import ./scenes { Rig, Scene, Script }
 
 fn Script.model_axis(self, axis: Int, tick: Int) -> F64 {
   step = 2 * tick - @start
@@ -77,33 +33,45 @@ fn Scene.model_length(self, platform: Platform, leg: Int, tick: Int) -> F64 {
 // Every script has ended well before this.
 const model_ticks = 30
 
-// Has a leg's share of one limit at each tick. A tick fails if that's over 1.
-data Series { leg: Int, limit: Limit, shares: List<F64> }
+// Has the value that one limit of a leg is about, and its share of that limit, at each tick. A tick
+// fails if the share is over 1.
+data Series { leg: Int, limit: Limit, values: List<F64>, shares: List<F64> }
 
 fn Scene.model_series(self, platform: Platform) -> List<Series> {
+  period = 1.0 / platform.tick_hz
   var all = List<Series>()
   for leg in 0..6 {
     limits = platform.legs[leg].limits
     lengths = List.filled_by(model_ticks + 2, at => @model_length(platform, leg, at - 2))
     rest = lengths[0].round_to(3)
     for limit in Limit.all {
-      shares = List.filled_by(model_ticks, tick => {
+      values = List.filled_by(model_ticks, tick => {
         (earlier, previous, current) = (lengths[tick], lengths[tick + 1], lengths[tick + 2])
-        match limit {
-          :min_length => (rest - current.round_to(3)) / (rest - limits.min_length)
-          :max_length => (current.round_to(3) - rest) / (limits.max_length - rest)
-          :speed => ((current - previous) / 0.1).abs().round_to(3) / limits.max_speed
-          :acceleration => ((current - 2.0 * previous + earlier) / 0.01).abs().round_to(3)
-            / limits.max_acceleration
+        value = match limit {
+          :min_length | :max_length => current
+          :speed => (current - previous) / period
+          :acceleration => (current - 2.0 * previous + earlier) / (period * period)
         }
+
+        value.abs().round_to(3)
       })
 
-      all.push(Series { leg, limit, shares })
+      shares = values.map(value => match limit {
+        :min_length => (rest - value) / (rest - limits.min_length)
+        :max_length => (value - rest) / (limits.max_length - rest)
+        :speed => value / limits.max_speed
+        :acceleration => value / limits.max_acceleration
+      })
+
+      all.push(Series { leg, limit, values, shares })
     }
   }
 
   all
 }
+
+// The model's arithmetic is in another order, so a value may round to the next 0.001.
+fn Series.has_value(self, tick: Int, value: F64) -> Bool { (@values[tick] - value).abs() < 0.0015 }
 
 fn Series.largest(self) -> F64 { @shares.max() else panic("there are ticks") }
 
@@ -151,15 +119,17 @@ fn Scene.model_suggestions(self, platform: Platform) -> List<Suggestion> {
   suggestions
 }
 
-test "the findings and the worst leg match the model's" (scene: Scene) {
-  platform = crooked_platform()
-  verdict = check(platform, scene.cue())
+test "the findings and the worst leg match the model's" (rig: Rig, scene: Scene) {
+  platform = rig.platform()
+  verdict = check(platform, scene.cue(rig.rate))
   all = scene.model_series(platform)
   expect verdict.findings.map(each => (Int(each.leg), each.limit, each.first_tick, each.last_tick))
     == model_spans(all)
 
   for finding in verdict.findings {
-    shares = all[finding.leg * 4 + Int(finding.limit)].shares
+    series = all[finding.leg * 4 + Int(finding.limit)]
+    shares = series.shares
+    expect series.has_value(finding.peak_tick, finding.peak)
     expect finding.first_tick <= finding.peak_tick <= finding.last_tick
     expect shares[finding.first_tick..=finding.last_tick].all(
       share => share <= shares[finding.peak_tick] + 1e-4
@@ -169,13 +139,15 @@ test "the findings and the worst leg match the model's" (scene: Scene) {
   largest = all.map(series => series.largest()).max() else panic("there are legs")
   expect (verdict.worst?.share else 0.0).is_near(largest, 1e-4)
   if verdict.worst is some(worst) {
-    expect all[worst.leg * 4 + Int(worst.limit)].shares[worst.tick].is_near(largest, 1e-4)
+    series = all[worst.leg * 4 + Int(worst.limit)]
+    expect series.shares[worst.tick].is_near(largest, 1e-4)
+    expect series.has_value(worst.tick, worst.value)
     expect (worst.share > 1.0) == not verdict.passes()
   }
 }
 
-test "the suggestions match the model's" (scene: Scene) {
+test "the suggestions match the model's" (rig: Rig, scene: Scene) {
   set_time_limit(120s)
-  platform = crooked_platform()
-  expect check(platform, scene.cue()).suggestions == scene.model_suggestions(platform)
+  platform = rig.platform()
+  expect check(platform, scene.cue(rig.rate)).suggestions == scene.model_suggestions(platform)
 }

@@ -1,0 +1,73 @@
+// Platforms and cues for tests to generate.
+import vectors { vec3 }
+import ./cue { Cue, Layer, Percent }
+import ./fixtures { layer_of, upright_platform }
+import ./platform { Platform }
+
+pub table Rate | tick_hz: F64 {
+  usual        | 10.0
+  slow         | 4.0
+  uneven       | 12.5
+  fast         | 50.0
+}
+
+// Times are in steps of half a tick, so that some rows fall between ticks.
+pub type Steps = Int where 0 <= it <= 9
+pub type Amount = Int where -60 <= it <= 60
+pub type Nudge = Int where -9 <= it <= 9
+
+// The axes are surge, sway and heave in millimeters, and then roll, pitch and yaw in tenths of a
+// degree.
+pub data Row { pause: Steps, axes: [Amount; 6] }
+pub data Script { start: Steps, strength: Percent, rows: [Row; 4] }
+pub data Scene { strength: Percent, scripts: List<Script> } where 1 <= scripts.size <= 3
+
+// The nudges move the pivot, and each leg's speed and acceleration limits.
+pub data Rig { rate: Rate, pivot: [Nudge; 3], speeds: [Nudge; 6], accelerations: [Nudge; 6] }
+
+// No two legs are alike, and all of them lean. The limits allow about the same movement in one
+// tick at every rate, so that some cues pass and some fail.
+pub fn Rig.platform(self) -> Platform {
+  hz = @rate.tick_hz
+  var platform = Platform { ..upright_platform(), tick_hz: hz }
+  platform.pivot += vec3(F64(@pivot[0]), F64(@pivot[1]), F64(@pivot[2]))
+  for index, edit leg in platform.legs {
+    n = F64(index)
+    leg.base += vec3(n * 47.0 - 130.0, 90.0 - n * 31.0, n)
+    leg.cabin.z = n * 3.0 - 7.0
+    leg.limits.min_length = 960.0 - n
+    leg.limits.max_length = 1050.0 + n
+    leg.limits.max_speed = F64(20 + @speeds[index]) * hz
+    leg.limits.max_acceleration = F64(15 + @accelerations[index]) * hz * hz
+  }
+
+  platform
+}
+
+pub fn Script.step_of(self, row: Int) -> Int { row + @rows[..=row].sum(each => each.pause) }
+
+pub fn Row.axis(self, axis: Int) -> F64 {
+  F64(@axes[axis]) / if axis < 3 { 1.0 } else { 10.0 }
+}
+
+fn Rate.seconds(self, steps: Int) -> F64 { F64(steps) / (2.0 * @tick_hz) }
+
+fn Script.csv(self, rate: Rate) -> Text {
+  var csv = "time_s,surge_mm,sway_mm,heave_mm,roll_deg,pitch_deg,yaw_deg"
+  for at, row in @rows {
+    csv.add("\n{rate.seconds(@step_of(at))}")
+    for axis in 0..6 { csv.add(",{row.axis(axis)}") }
+  }
+
+  csv
+}
+
+pub fn Scene.cue(self, rate: Rate) -> Cue {
+  layers = @scripts.map(script => Layer {
+    ..layer_of(script.csv(rate)),
+    start: rate.seconds(script.start),
+    strength: script.strength,
+  })
+
+  Cue { name: "generated", layers, strength: @strength }
+}
