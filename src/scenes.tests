@@ -50,9 +50,9 @@ pub fn Row.axis(self, axis: Int) -> F64 {
   F64(@axes[axis]) / if axis < 3 { 1.0 } else { 10.0 }
 }
 
-fn Rate.seconds(self, steps: Int) -> F64 { F64(steps) / (2.0 * @tick_hz) }
+pub fn Rate.seconds(self, steps: Int) -> F64 { F64(steps) / (2.0 * @tick_hz) }
 
-fn Script.csv(self, rate: Rate) -> Text {
+pub fn Script.csv(self, rate: Rate) -> Text {
   var csv = "time_s,surge_mm,sway_mm,heave_mm,roll_deg,pitch_deg,yaw_deg"
   for at, row in @rows {
     csv.add("\n{rate.seconds(@step_of(at))}")

@@ -1,0 +1,198 @@
+// Writes generated platforms and cues to files, runs the real main on them, and reads back what it
+// prints. The verdicts themselves are compared with a model in verdict.tests. These tests show that
+// nothing is lost or mixed up on the way in from the files, or on the way out to the reader.
+import sim
+import server/scenarios { CommandResult, run_command, write_file }
+import ./cue { Cue }
+import ./findings { Finding }
+import ./limit { Limit }
+import ./main
+import ./motion
+import ./platform { Limits, Platform }
+import ./pose { Point }
+import ./scenes { Rate, Rig, Scene }
+import ./verdict { Verdict }
+
+type Scenes = List<Scene> where 1 <= it.size <= 6
+
+fn point_json(point: Point) -> Text { "[{point.x}, {point.y}, {point.z}]" }
+
+fn limits_json(limits: Limits) -> Text {
+  """
+    \{"min_length_mm": {limits.min_length}, "max_length_mm": {limits.max_length},
+     "max_speed_mm_s": {limits.max_speed}, "max_acceleration_mm_s2": {limits.max_acceleration}}
+    """
+}
+
+// The last leg's limits are the shared ones, and the other legs have their own.
+fn write_platform(platform: Platform) {
+  legs = List.filled_by(6, at => {
+    leg = platform.legs[at]
+    own = if at == 5 { "" } else { ", \"limits\": {limits_json(leg.limits)}" }
+    "\{\"base_mm\": {point_json(leg.base)}, \"cabin_mm\": {point_json(leg.cabin)}{own}}"
+  })
+
+  write_file(
+    "rig.json",
+    """
+      \{"tick_hz": {platform.tick_hz}, "pivot_mm": {point_json(platform.pivot)},
+       "limits": {limits_json(platform.legs[5].limits)}, "legs": [{legs.join(", ")}]}
+      """,
+  )
+}
+
+// Each name is the start of all those before it, so only an exact match picks the right cue.
+fn cue_name(at: Int) -> Text { "C" + "c".repeat(6 - at) }
+
+fn effect_file(cue: Int, effect: Int) -> Text { "{cue}-{effect}.csv" }
+
+fn write_cues(scenes: [Scene], rate: Rate) {
+  var cues = List<Text>()
+  for at, scene in scenes {
+    var effects = List<Text>()
+    for number, script in scene.scripts {
+      write_file(effect_file(at, number), script.csv(rate))
+      effects.push("""
+        \{"file": "{effect_file(at, number)}", "start_s": {rate.seconds(script.start)},
+         "strength_percent": {script.strength}}
+        """)
+    }
+
+    cues.push("""
+      \{"name": "{cue_name(at)}", "strength_percent": {scene.strength},
+       "effects": [{effects.join(", ")}]}
+      """)
+  }
+
+  write_file("cues.json", "\{\"cues\": [{cues.join(", ")}]}")
+}
+
+// Returns the words for a limit's fault, its allowance and its unit, and then its value.
+fn words_for(limit: Limit, limits: Limits) -> (Text, Text, Text, F64) {
+  match limit {
+    :min_length => ("too short", "inward travel", "mm", limits.min_length)
+    :max_length => ("too long", "outward travel", "mm", limits.max_length)
+    :speed => ("too fast", "speed limit", "mm/s", limits.max_speed)
+    :acceleration =>
+      ("accelerates too hard", "acceleration limit", "mm/s^2", limits.max_acceleration)
+  }
+}
+
+fn time_of(platform: Platform, tick: Int) -> Text { (F64(tick) / platform.tick_hz).to_fixed(3) }
+
+fn expected_row(platform: Platform, finding: Finding) -> Text {
+  (fault, _, unit, bound) = words_for(finding.limit, platform.legs[finding.leg].limits)
+  [
+    "{finding.first_tick}-{finding.last_tick}",
+    "{time_of(platform, finding.first_tick)}-{time_of(platform, finding.last_tick)}",
+    "{finding.leg + 1} {fault} {finding.peak.to_fixed(3)} {bound} {unit}",
+    "{time_of(platform, finding.peak_tick)} s",
+  ].join(" ")
+}
+
+fn expected_worst(platform: Platform, verdict: Verdict) -> Text {
+  worst = verdict.worst else return "No leg moves."
+  (_, allowance, unit, _) = words_for(worst.limit, platform.legs[worst.leg].limits)
+  percent = if 1.0 < worst.share < 1.001 { "100.1" } else { (worst.share * 100.0).to_fixed(1) }
+  reading = "{worst.value.to_fixed(3)} {unit} at {time_of(platform, worst.tick)} s"
+  "Worst leg: {worst.leg + 1}, at {percent}% of its {allowance} ({reading})."
+}
+
+fn expected_notes(at: Int, scene: Scene, cue: Cue) -> List<Text> {
+  var notes = List<Text>()
+  for number, script in scene.scripts {
+    layer = cue.layers[number]
+    for (verb, row, time) in [
+      ("begins", script.rows[0], layer.effect.first().time),
+      ("ends", script.rows[3], layer.effect.last().time),
+    ] {
+      if row.axes == [0; 6] { continue }
+      effect = "effect {number + 1} ({effect_file(at, number)})"
+      when = (layer.start + time).to_fixed(3)
+      notes.push("Note: {effect} {verb} away from neutral, so it jumps at {when} s.")
+    }
+  }
+
+  notes
+}
+
+fn expected_report(rig: Rig, at: Int, scene: Scene) -> List<Text> {
+  (platform, cue) = (rig.platform(), scene.cue(rig.rate))
+  outcome = verdict.check(platform, cue)
+  ticks = "{cue.tick_count(platform.tick_hz)} ticks"
+  if outcome.findings.is_empty() {
+    return ["PASS {cue_name(at)}: {ticks}", expected_worst(platform, outcome), ""]
+  }
+
+  count = outcome.findings.size.with_noun("finding", "findings")
+  var lines: List<Text> = [
+    "FAIL {cue_name(at)}: {count} in {ticks}",
+    "ticks seconds leg fault peak limit peak at",
+  ]
+
+  lines += outcome.findings.map(finding => expected_row(platform, finding))
+  lines += expected_notes(at, scene, cue)
+  lines.push(expected_worst(platform, outcome))
+  for suggestion in outcome.suggestions {
+    subject = match suggestion.dial {
+      :whole_cue => "the whole cue"
+      :layer(number) => "only effect {number + 1} ({effect_file(at, number)})"
+    }
+
+    lines.push("Passes if {subject} is turned down to {suggestion.strength}%.")
+  }
+
+  if outcome.suggestions.is_empty() { lines.push("No lower strength passes, down to 1%.") }
+  lines + [""]
+}
+
+test "the report and the exit code give each cue's verdict" (rig: Rig, scenes: Scenes)
+    with scenarios {
+  set_time_limit(120s)
+  var expected = List<Text>()
+  for at, scene in scenes { expected += expected_report(rig, at, scene) }
+  passed = expected.count(line => line.starts_with("PASS"))
+  expected.push("{passed} of {scenes.size.with_noun("cue", "cues")} passed.")
+
+  scenarios.run(main.main, autostart: false, () => {
+    write_platform(rig.platform())
+    write_cues(scenes, rig.rate)
+    result = run_command("rig.json cues.json")
+
+    // The columns' padding is tested in report.tests.
+    expect result.stdout.lines().map(line => line.words().list().join(" ")) == expected
+    expect result.exit_code == if passed == scenes.size { 0 } else { 1 }
+    expect result.stderr == ""
+  })
+}
+
+test "the table has each leg's readings under that leg's headings" (rig: Rig, scenes: Scenes)
+    with scenarios {
+  set_time_limit(120s)
+  chosen = Sim.below(scenes.size)
+  (platform, cue) = (rig.platform(), scenes[chosen].cue(rig.rate))
+
+  var expected = "tick,time_s"
+  for leg in 1..=6 {
+    for column in ["length_mm", "speed_mm_s", "acceleration_mm_s2"] {
+      expected.add(",leg{leg}_{column}")
+    }
+  }
+
+  for tick in 0..cue.tick_count(platform.tick_hz) {
+    expected.add("\n{tick},{(F64(tick) / platform.tick_hz).to_fixed(6)}")
+    for leg in 0..6 {
+      reading = motion.readings_at(platform, cue, tick)[leg]
+      for value in [reading.length, reading.speed, reading.acceleration] {
+        expected.add(if value == 0.0 { ",0.000" } else { ",{value.to_fixed(3)}" })
+      }
+    }
+  }
+
+  scenarios.run(main.main, autostart: false, () => {
+    write_platform(platform)
+    write_cues(scenes, rig.rate)
+    expect run_command("rig.json cues.json --table {cue_name(chosen)}")
+      == CommandResult { stdout: "{expected}\n" }
+  })
+}
