@@ -46,7 +46,8 @@
 - An effect that plays alone gets a suggestion of its own only if the whole cue has none, as can
   happen when the sheet has already turned the cue down.
 - A failing cue's report has a note for each effect that begins or ends away from neutral.
-- A file is refused for an unknown field or column, a blank cell, a number beyond a billion, a negative
+- A leg's own limit that's `null` counts as left out, so the shared limit applies.
+- A file is refused for an unknown or repeated field or column, a blank cell, a number beyond a billion, a negative
   time, times that don't rise, an effect with fewer than two rows, a sheet or a cue with nothing in it,
   two cues with one name, or a leg whose neutral length isn't strictly inside its travel. Nothing is
   checked until every file has been read.

@@ -44,6 +44,39 @@ test "a row that isn't all numbers is refused" {
   expect mistake_in("time_s,heave_mm\n0,0\n{each("1", "1,2,5")}").starts_with("line 3: ")
 }
 
+test "a bad cell in any column is refused, and never read as 0" {
+  names = ["time_s", "surge_mm", "sway_mm", "heave_mm", "roll_deg", "pitch_deg", "yaw_deg"]
+  at = each(0..7)
+  (cell, reason) = each(
+    ("", "must be a number"),
+    (" ", "must be a number"),
+    ("-", "must be a number"),
+    (`"1,5"`, "must be a number"),
+    ("1000000001", "must be within a billion of 0"),
+    ("-1000000001", "must be within a billion of 0"),
+  )
+
+  row = List.filled_by(7, column => if column == at { "{cell}" } else { "1" }).join(",")
+  expect mistake_in("{names.join(",")}\n0,0,0,0,0,0,0\n{row}\n2,0,0,0,0,0,0")
+    == "line 3: {names[at]} {reason}"
+}
+
+test "a billion itself is allowed" {
+  expect parse("time_s,heave_mm\n0,0\n1e9,-1e9").last()
+    == Keyframe { time: 1e9, pose: Pose { heave: -1e9 } }
+}
+
+test "a damaged row doesn't end the effect early" {
+  (row, reason) = each(
+    (`"2,900`, "a quote isn't closed"),
+    ("#2,900", "time_s must be a number"),
+    (",", "time_s must be a number"),
+    ("0.5,900", "time_s must be later than in the row above"),
+  )
+
+  expect mistake_in("time_s,heave_mm\n0,0\n1,0\n{row}\n3,0\n") == "line 4: {reason}"
+}
+
 test "times start at 0 or later, and rise" {
   expect mistake_in("time_s,heave_mm\n-1,0\n1,0") == "line 2: time_s can't be negative"
   expect mistake_in("time_s,heave_mm\n1,0\n{each("1", "0.5")},0")

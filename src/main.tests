@@ -163,6 +163,32 @@ test "a sheet that's missing or wrong, or names a missing effect, is named" with
   })
 }
 
+test "a mistake in the last cue's file is refused before any cue is reported" with scenarios {
+  (contents, reason) = each(
+    (concat(["time_s,heave_mm\n0,0\n1,\n"]), "line 3: heave_mm must be a number"),
+    (concat(["time_s,heave_mm\n0,0\n1,0\n", [0xff]]), "it isn't UTF-8 text"),
+    (concat([""]), "the first row must name time_s and at least one axis"),
+  )
+
+  with_cues("{bump}, {double_swell}", () => {
+    write_file("show/swell.csv", contents)
+    expect run_on_cues(each("", "--table Bump")) == refusal("show/swell.csv: {reason}")
+  })
+}
+
+test "an effect whose name can't be a file's is refused" with scenarios {
+  with_cues(bump.replace("bump.csv", `a\u0000b`), () => {
+    expect run_on_cues() == refusal(`show/cues.json: "a\x00b" can't be a file's name`)
+  })
+}
+
+test "a command line that leaves out the sheet doesn't look like a pass" with scenarios {
+  with_cues(bump, () => {
+    result = run_command("rig.json")
+    expect result.exit_code == 2 and result.stdout == ""
+  })
+}
+
 test "a reader that goes away ends the tool with 141" with scenarios {
   with_cues(bump, () => {
     process = start_command("rig.json show/cues.json {each("", "--table Bump")}")
