@@ -7,7 +7,7 @@ import ./effect { Effect }
 import ./input { Mistake }
 import ./platform { Platform }
 import ./platform_file
-import ./sheet { Sheet }
+import ./sheet { CueEntry, Sheet }
 
 // The message names the file.
 pub data BadInput { message: Text }
@@ -37,8 +37,25 @@ fn path_beside(file: Setting, name: Str) -> Path? {
   Path.read(file.parent_folder().join_path(try Setting.read(name)))
 }
 
+spec fn is_as_listed(cue: Cue, entry: CueEntry) -> Bool {
+  cue.name == entry.name
+    and cue.strength == entry.strength_percent
+    and cue.layers.size == entry.effects.size
+    and every at, listed in entry.effects {
+      cue.layers[at].name == listed.file
+        and identical(cue.layers[at].start, listed.start_s)
+        and cue.layers[at].strength == listed.strength_percent
+    }
+}
+
 // Reads each effect once, however many cues play it.
 pub fn LocatedSheet.load_cues(self) -> List<Cue> {
+  // No cue or effect of the sheet is left out, and each keeps its start and its strength.
+  claim if succeeds {
+    result.size == @sheet.cues.size
+      and every at, entry in @sheet.cues { is_as_listed(result[at], entry) }
+  }
+
   var effects = Map<Text, Frozen<Effect>>()
   for name, path in @paths {
     effects[name] = Frozen.of(load(path, text => effect.parse(text)))
