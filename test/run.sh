@@ -22,6 +22,10 @@ expect_text() {
 expect_exit 1 "$PROGRAM" "$example/platform.json" "$example/cues.json"
 expect_text out 'FAIL Rough landing'
 
+# The report ends exactly as README.md shows it.
+sed -n '/^    FAIL Rough landing/,/cues passed/{s/^    //;p;}' "$example/../README.md" > shown
+sed -n '/^FAIL Rough landing/,$p' out | diff shown -
+
 expect_exit 0 "$PROGRAM" "$example/platform.json" "$example/cues.json" --table Touchdown
 expect_text out '62,1.240000,'
 
