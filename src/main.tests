@@ -126,6 +126,14 @@ test "the table has every leg's readings at every tick" with scenarios {
   })
 }
 
+test "the table never shows a negative zero" with scenarios {
+  with_cues(bump, () => {
+    write_file("show/bump.csv", "time_s,heave_mm\n0,0\n0.1,-0.000001\n0.2,0\n")
+    expect run_on_cues("--table Bump").stdout.lines()[2]
+      == "1,0.100000" + ",1000.000,0.000,0.000".repeat(6)
+  })
+}
+
 test "a sheet gives starts and strengths, and names files from its own folder" with scenarios {
   mixed = `
     {"name": "Mixed", "strength_percent": 50, "effects": [
