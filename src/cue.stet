@@ -75,7 +75,6 @@ pub proof fn is_neutral_outside(cue: Cue, tick: Int, tick_hz: Positive) {
 
   if cue.pose_at(tick, tick_hz) returns _ {
     poses = cue.layers.map(layer => layer.pose_at(tick, tick_hz))
-    prove every each in poses { identical(each, pose.neutral) }
     neutral_poses_add_up(poses)
     neutral_scales_to_neutral(cue.strength)
   }

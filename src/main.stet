@@ -47,7 +47,6 @@ fn check_cues(platform: Platform, cues: [Cue]) -> Exit {
 
   var passed = 0
   for at, cue in cues {
-    invariant 0 <= passed <= at
     invariant (passed == at)
       == every earlier in cues[..at] { verdict.check(platform, earlier).passes() }
 

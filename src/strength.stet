@@ -134,12 +134,6 @@ pub fn suggest(platform: Platform, cue: Cue, worst_tick: Int) -> List<Suggestion
   }
 
   for at in 0..cue.layers.size {
-    invariant every tried in 0..at {
-      every lower in 1..cue.layers[tried].strength {
-        if passes_at(platform, cue, :layer(tried), lower) { has_dial(suggestions, :layer(tried)) }
-      }
-    }
-
     if highest_passing(platform, cue, :layer(at), edit suspects) is some(strength) {
       suggestions.push(Suggestion { dial: :layer(at), strength })
     }

@@ -55,10 +55,11 @@ pub proof fn a_pass_is_safe(platform: Platform, cue: Cue, leg: LegIndex, tick: I
   if tick < 0 or tick >= cue.tick_count(platform.tick_hz) {
     motion.is_at_rest_outside(platform, cue, tick, leg)
   } else if check(platform, cue) returns verdict and verdict.passes() {
+    // Inside the cue, each of the four limits was checked.
     prove not findings.is_failing(platform, cue, leg, :min_length, tick)
-    prove not findings.is_failing(platform, cue, leg, :max_length, tick)
-    prove not findings.is_failing(platform, cue, leg, :speed, tick)
-    prove not findings.is_failing(platform, cue, leg, :acceleration, tick)
+      and not findings.is_failing(platform, cue, leg, :max_length, tick)
+      and not findings.is_failing(platform, cue, leg, :speed, tick)
+      and not findings.is_failing(platform, cue, leg, :acceleration, tick)
   }
 }
 
@@ -66,5 +67,15 @@ pub proof fn a_pass_is_safe(platform: Platform, cue: Cue, leg: LegIndex, tick: I
 pub proof fn a_suggestion_passes_when_taken(platform: Platform, cue: Cue, taken: Suggestion) {
   claim if check(platform, cue) returns verdict and verdict.suggestions.has(taken) {
     if check(platform, taken.dial.turned_to(taken.strength, cue)) returns rerun { rerun.passes() }
+  }
+
+  if check(platform, cue) returns verdict and verdict.suggestions.has(taken) {
+    // The search's test of a tick and the check's are written apart, and this shows that they
+    // agree.
+    turned = taken.dial.turned_to(taken.strength, cue)
+    prove strength.passes_at(platform, cue, taken.dial, taken.strength)
+    prove every tick in 0..turned.tick_count(platform.tick_hz) {
+      strength.tick_passes(platform, turned, tick)
+    }
   }
 }
