@@ -29,7 +29,8 @@ To get every leg's length, speed and acceleration at every tick as CSV, without 
     tmp/cuecheck example/platform.json example/cues.json --table "Rough landing"
 
 The exit code is 0 if every cue passes or a table was printed, 1 if a cue fails, 2 for a mistake in
-the arguments or a file, and 3 if the output couldn't be written.
+the arguments or a file, and 3 if the output couldn't be written. A closed pipe, as after `| head`,
+ends it with 141.
 
 ## The files
 
@@ -65,16 +66,35 @@ The cabin moves in a straight line between rows, and an effect adds nothing outs
 
 These are proved, for every platform and cue that the check finishes:
 
-- A cue passes exactly when every leg's readings are within all of its limits at every tick.
-- The pose at a tick is the sum of the effects' poses, at the cue's strength.
+- A cue passes exactly when every leg's readings are within all of its limits at every tick, and a
+  sheet passes exactly when all of its cues do.
+- Before tick 0 and after a cue's last tick, every leg stands still at its neutral length. Any
+  platform file that's accepted has that inside each leg's limits, so a cue that passes is within
+  them at the ticks that weren't checked too.
+- The pose at a tick is the sum of the effects' poses, at the cue's strength, and the legs are measured
+  from that pose.
 - Every failing tick of a leg and limit is in exactly one finding, consecutive ones are in the same
   finding, and no passing tick is in any.
-- A suggested strength passes at every tick, and no higher whole percent below the present one does.
-  If nothing is suggested for a failing cue, no lower whole percent of the whole cue passes.
-- No leg uses a larger share of any limit than the worst leg does.
+- A suggested strength passes at every tick, so the cue passes when it's checked again with it. No
+  higher whole percent below the present one does.
+- If turning down a failing cue, or one of its effects, to some whole percent would mend it, there's
+  a suggestion for that. The exception is an effect that plays alone, if the whole cue has one.
+- No leg uses a larger share of any limit than the worst leg does, and the value given is that leg's
+  own. A leg that's within a limit never has a larger share than one that breaks a limit.
+- Once a sheet has been parsed, each of its cues and effects is loaded, with its start and strength.
 
-The proofs take the arithmetic as given, and that's only tested: when an effect plays, its pose between
-rows, scaling by a strength, and a leg's length, speed, acceleration and share of a limit. The tests
-compare these with a separate slow model on generated cues, and with cases worked out by hand. Also
-only tested are a finding's peak, the order of findings, that each effect which could mend a cue gets
-a suggestion, reading the files, the report's text and the exit codes.
+The proofs start from the parsed files, and stop at the verdict, before it's put into words. They say
+nothing about movement between ticks. The rest is only tested:
+
+| What | How it's tested |
+|-|-|
+| The arithmetic: when an effect plays, its pose between rows, scaling by a strength, and a leg's length, speed, acceleration and share of a limit | Against a separate slow model on generated platforms and cues, and by cases worked out by hand |
+| The millionth of a tick within which a row is on a tick, and the rounding to 0.001 | By cases worked out by hand |
+| A finding's peak, and the order of findings | Against the model, and by hand |
+| Which leg is the worst in a tie | By hand |
+| Reading the files, the report's text, `--table` and the exit codes | By running the whole program on generated files and comparing every line with the verdicts and readings, and by hand |
+| Refusing a mistake in a file | By hand, for each column of an effect and each limit, and for the other fields |
+
+These are checked at run time: that the files' numbers are in range, that an effect has at least two
+rows and rising times, and that a failing cue has a worst leg. The first two refuse the file. The last
+would stop the program with a panic, and no input is known to cause that.
