@@ -1,0 +1,57 @@
+#!/bin/sh
+# Checks that a cue takes about as long as a quiet one of the same length, whatever is in it. Each
+# cue here lasts five minutes at 1,000 ticks a second. The times are CPU times, and are only compared
+# with each other, so a slow or busy machine doesn't matter.
+set -eu
+example=$(dirname "$0")/../example
+sed 's/"tick_hz": 50/"tick_hz": 1000/' "$example/platform.json" > platform.json
+
+# Prints a smooth rise and fall of $1 mm that takes $2 seconds.
+hump() {
+  awk -v height="$1" -v span="$2" 'BEGIN {
+    print "time_s,heave_mm"
+    for (tick = 0; tick <= span * 1000; tick++) {
+      printf "%.3f,%.9f\n", tick / 1000, height / 2 * (1 - cos(tick / span * 0.00628318530718))
+    }
+  }'
+}
+
+# Reads lines of a file's name and its start, and writes a sheet whose one cue plays them all.
+write_sheet() {
+  awk 'BEGIN { printf "{\"cues\": [{\"name\": \"Long\", \"effects\": [" }
+    { printf "%s{\"file\": \"%s\", \"start_s\": %s}\n", (NR > 1 ? "," : ""), $1, $2 }
+    END { print "]}]}" }' > cues.json
+}
+
+# Prints the CPU time of a run with these options, times $1, in whole seconds rounded up.
+allow() {
+  factor=$1
+  shift
+  ("$PROGRAM" platform.json cues.json "$@" > /dev/null; times) > cpu
+  awk -F '[ms ]' -v factor="$factor" \
+    'NR == 2 { print int((($1 + $4) * 60 + $2 + $5) * factor) + 1 }' cpu
+}
+
+printf 'time_s,heave_mm\n0,0\n150,20\n300,0\n' > quiet.csv
+echo quiet.csv 0 | write_sheet
+check_seconds=$(allow 15)
+
+# Takes a name for the case, the CPU seconds that it may use, its exit code and any options.
+expect_within() {
+  name=$1 seconds=$2 expected_code=$3
+  shift 3
+  code=0
+  (ulimit -t "$seconds"; exec "$PROGRAM" platform.json cues.json "$@") > out || code=$?
+  if [ "$code" != "$expected_code" ]; then
+    echo "$name: expected exit code $expected_code within $seconds s, but got $code"
+    exit 1
+  fi
+}
+
+hump 1 0.25 > bump.csv
+hump 400 2 > heave.csv
+
+{ awk 'BEGIN { for (n = 0; n < 1000; n++) print "bump.csv", n * 0.298 }'; echo heave.csv 298; } \
+  | write_sheet
+expect_within "a thousand bumps and then a heave" "$check_seconds" 1
+grep -qF 'Passes if only effect 1001 (heave.csv) is turned down to 77%.' out
