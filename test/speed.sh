@@ -35,8 +35,11 @@ allow() {
 printf 'time_s,heave_mm\n0,0\n150,20\n300,0\n' > quiet.csv
 echo quiet.csv 0 | write_sheet
 check_seconds=$(allow 15)
+table_seconds=$(allow 3 --table Long)
 
-# Takes a name for the case, the CPU seconds that it may use, its exit code and any options.
+# Takes a name for the case, the CPU seconds that it may use, its exit code and any options. A run
+# that goes over is killed, and the other cases are still tried.
+failures=0
 expect_within() {
   name=$1 seconds=$2 expected_code=$3
   shift 3
@@ -44,8 +47,12 @@ expect_within() {
   (ulimit -t "$seconds"; exec "$PROGRAM" platform.json cues.json "$@") > out || code=$?
   if [ "$code" != "$expected_code" ]; then
     echo "$name: expected exit code $expected_code within $seconds s, but got $code"
-    exit 1
+    failures=$((failures + 1))
   fi
+}
+
+expect_line() {
+  grep -qF -- "$1" out || { echo "$name: expected '$1'"; failures=$((failures + 1)); }
 }
 
 hump 1 0.25 > bump.csv
@@ -54,4 +61,23 @@ hump 400 2 > heave.csv
 { awk 'BEGIN { for (n = 0; n < 1000; n++) print "bump.csv", n * 0.298 }'; echo heave.csv 298; } \
   | write_sheet
 expect_within "a thousand bumps and then a heave" "$check_seconds" 1
-grep -qF 'Passes if only effect 1001 (heave.csv) is turned down to 77%.' out
+expect_line 'Passes if only effect 1001 (heave.csv) is turned down to 77%.'
+
+# Neither the number of effects nor their order in the sheet matters, with or without a long one
+# under them, and whether the cue passes, can be mended by one effect, or fails in two places.
+for order in 1 1999 777; do
+  for faults in '' 0 '100 298'; do
+    {
+      awk -v step="$order" \
+        'BEGIN { for (n = 0; n < 2000; n++) print "bump.csv", n * step % 2000 * 0.1499 }'
+      if [ "$order" != 1 ]; then echo quiet.csv 0; fi
+      for start in $faults; do echo heave.csv "$start"; done
+    } | write_sheet
+    if [ -z "$faults" ]; then verdict=0; else verdict=1; fi
+    expect_within "2,000 bumps in steps of $order, heaves at '$faults'" "$check_seconds" "$verdict"
+  done
+done
+
+expect_within "the table of 2,000 bumps" "$table_seconds" 0 --table Long
+
+[ "$failures" = 0 ]
