@@ -30,6 +30,13 @@ fn whole_ticks(ticks: F64) -> Int {
   ticks.to_int(0, 1 << 62) else panic("times and tick rates are at most a billion")
 }
 
+// Returns false if the effect adds nothing at any tick from `first` to `last`.
+pub fn Layer.plays_in(self, first: Int, last: Int, tick_hz: Positive) -> Bool {
+  claim never panics
+
+  @first_tick(tick_hz) <= last and first <= @last_tick(tick_hz)
+}
+
 // An effect adds nothing before its first row or after its last.
 fn Layer.pose_at(self, tick: Int, tick_hz: Positive) -> Pose {
   if tick < @first_tick(tick_hz) or tick > @last_tick(tick_hz) { return pose.neutral }
@@ -64,6 +71,78 @@ pub fn Cue.tick_count(self, tick_hz: Positive) -> Int {
   var last_tick = 0
   for layer in @layers { last_tick = max(last_tick, layer.last_tick(tick_hz)) }
   last_tick + 3
+}
+
+// Returns the cue without the effects that are silent from tick `first` to tick `last`.
+pub fn Cue.excerpt(self, first: Int, last: Int, tick_hz: Positive) -> Cue {
+  layers = @layers.filter(layer => layer.plays_in(first, last, tick_hz))
+  Cue { name: @name, layers, strength: @strength }
+}
+
+// An excerpt has exactly the cue's pose at each of its ticks.
+pub proof fn excerpt_is_exact(cue: Cue, first: Int, last: Int, tick: Int, tick_hz: Positive) {
+  require Int.min_value() <= first <= tick <= last <= Int.max_value()
+
+  claim identical(
+    cue.excerpt(first, last, tick_hz).pose_at(tick, tick_hz),
+    cue.pose_at(tick, tick_hz),
+  )
+
+  silent_layers_add_nothing(cue.layers, first, last, tick, tick_hz)
+}
+
+proof fn silent_layers_add_nothing(
+  layers: [Layer],
+  first: Int,
+  last: Int,
+  tick: Int,
+  tick_hz: Positive,
+) {
+  require Int.min_value() <= first <= tick <= last <= Int.max_value()
+
+  spec playing = layers.filter(layer => layer.plays_in(first, last, tick_hz))
+  claim identical(
+    sum_of(playing.map(layer => layer.pose_at(tick, tick_hz))),
+    sum_of(layers.map(layer => layer.pose_at(tick, tick_hz))),
+  )
+
+  if layers.size > 0 {
+    earlier = layers[..layers.size - 1]
+    silent_layers_add_nothing(earlier, first, last, tick, tick_hz)
+    neutral_leaves_a_sum(earlier.map(layer => layer.pose_at(tick, tick_hz)))
+  }
+}
+
+// Adding 0 would change a -0, but a sum that starts from 0 never is one.
+proof fn neutral_leaves_a_sum(poses: [Pose]) {
+  claim identical(sum_of(poses) + pose.neutral, sum_of(poses))
+
+  if poses.size > 0 {
+    earlier = poses[..poses.size - 1]
+    neutral_leaves_a_sum(earlier)
+    neutral_leaves_one_more(sum_of(earlier), poses[poses.size - 1])
+  } else {
+    neutral_adds_nothing()
+  }
+}
+
+proof fn neutral_leaves_one_more(total: Pose, next: Pose) {
+  require identical(total + pose.neutral, total)
+
+  claim identical(total + next + pose.neutral, total + next)
+
+  zero_leaves_one_more(total.surge, next.surge)
+  zero_leaves_one_more(total.sway, next.sway)
+  zero_leaves_one_more(total.heave, next.heave)
+  zero_leaves_one_more(total.roll, next.roll)
+  zero_leaves_one_more(total.pitch, next.pitch)
+  zero_leaves_one_more(total.yaw, next.yaw)
+}
+
+proof fn zero_leaves_one_more(total: F64, next: F64) {
+  require identical(total + 0.0, total)
+
+  claim identical(total + next + 0.0, total + next)
 }
 
 // The cabin is at neutral before tick 0, in the cue's last two ticks, and ever after.

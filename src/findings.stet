@@ -3,6 +3,7 @@ import ./cue { Cue }
 import ./limit { Limit }
 import ./motion { Reading }
 import ./platform { LegIndex, Limits, Platform, leg_count }
+import ./player { Player }
 
 // The span includes both of its ends. The peak is the value furthest past the limit, and the first
 // tick that has it.
@@ -96,6 +97,7 @@ fn watch_cue(platform: Platform, cue: Cue) -> List<Watch> {
     for limit in Limit.all { watches.push(Watch { leg, limit }) }
   }
 
+  var player = Player(platform, cue)
   for tick in 0..cue.tick_count(platform.tick_hz) {
     invariant has_each_watch_once(watches)
     invariant every watch in watches { watch.ticks_seen == tick }
@@ -105,7 +107,7 @@ fn watch_cue(platform: Platform, cue: Cue) -> List<Watch> {
       }
     }
 
-    readings = motion.readings_at(platform, cue, tick)
+    readings = player.readings_at(tick)
     for edit watch in watches {
       watch.observe(readings[watch.leg], platform.legs[watch.leg].limits)
     }

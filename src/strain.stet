@@ -3,6 +3,7 @@ import ./cue { Cue }
 import ./limit { Limit }
 import ./motion { Reading }
 import ./platform { LegIndex, Lengths, Limits, Platform, leg_count }
+import ./player { Player }
 
 // A share of 1 is exactly at the limit.
 pub data Strain { leg: LegIndex, limit: Limit, tick: Int, value: F64, share: F64 }
@@ -48,7 +49,7 @@ pub fn find_worst(platform: Platform, cue: Cue) -> Strain? {
   }
 
   neutral_lengths = motion.neutral_lengths(platform)
-  var worst: Strain? = none
+  var worst: Strain? = none, player = Player(platform, cue)
   for tick in 0..cue.tick_count(platform.tick_hz) {
     invariant every seen in 0..tick {
       every leg: LegIndex {
@@ -58,7 +59,7 @@ pub fn find_worst(platform: Platform, cue: Cue) -> Strain? {
       }
     }
 
-    readings = motion.readings_at(platform, cue, tick)
+    readings = player.readings_at(tick)
     if find_over(worst?.share else 0.0, platform, neutral_lengths, readings, tick) is some(worse) {
       worst = worse
     }

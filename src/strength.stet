@@ -1,8 +1,9 @@
 // Finds a reduced strength at which a cue passes.
 import ./cue { Cue, Layer, Percent }
 import ./limit
-import ./motion
+import ./motion { Reading }
 import ./platform { Platform, leg_count }
+import ./player { Player }
 
 // One of the strengths that a cue sheet gives: the whole cue's, or that of one of its layers.
 pub type Dial = whole_cue | layer(Size)
@@ -40,7 +41,13 @@ pub fn tick_passes(platform: Platform, cue: Cue, tick: Int) -> Bool {
     limit.is_within(motion.readings_at(platform, cue, tick)[leg], platform.legs[leg].limits)
   }
 
-  readings = motion.readings_at(platform, cue, tick)
+  are_within(platform, motion.readings_at(platform, cue, tick))
+}
+
+fn are_within(platform: Platform, readings: [Reading; leg_count]) -> Bool {
+  claim result
+    == every leg in 0..leg_count { limit.is_within(readings[leg], platform.legs[leg].limits) }
+
   for leg in 0..leg_count {
     if not limit.breaks_none(readings[leg], platform.legs[leg].limits) { return false }
   }
@@ -52,8 +59,11 @@ fn first_failing_tick(platform: Platform, cue: Cue) -> Int? {
   claim (result is none)
     == every tick in 0..cue.tick_count(platform.tick_hz) { tick_passes(platform, cue, tick) }
 
+  var player = Player(platform, cue)
   for tick in 0..cue.tick_count(platform.tick_hz) {
-    if not tick_passes(platform, cue, tick) { return tick }
+    passes = are_within(platform, player.readings_at(tick))
+    prove passes == tick_passes(platform, cue, tick)
+    if not passes { return tick }
   }
 
   none

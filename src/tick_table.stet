@@ -2,6 +2,7 @@
 import ./cue { Cue }
 import ./motion { places }
 import ./platform { Platform, leg_count }
+import ./player { Player }
 
 pub fn write<E>(platform: Platform, cue: Cue, add: fn([u8]) fails E) {
   var header = "tick,time_s"
@@ -11,9 +12,10 @@ pub fn write<E>(platform: Platform, cue: Cue, add: fn([u8]) fails E) {
 
   add("{header}\n")
 
+  var player = Player(platform, cue)
   for tick in 0..cue.tick_count(platform.tick_hz) {
     var row = "{tick},{(F64(tick) / platform.tick_hz).to_fixed(6)}"
-    for reading in motion.readings_at(platform, cue, tick) {
+    for reading in player.readings_at(tick) {
       for value in [reading.length, reading.speed, reading.acceleration] {
         row.add(",{(value + 0.0).to_fixed(places)}")  // Adding 0 turns -0 into 0.
       }
