@@ -67,6 +67,8 @@ pub fn Cue.pose_at(self, tick: Int, tick_hz: Positive) -> Pose {
 pub fn Cue.tick_count(self, tick_hz: Positive) -> Int {
   claim never panics
   claim every layer in @layers { result > layer.last_tick(tick_hz) + 2 }
+  claim result >= 3
+  claim result == 3 or any layer in @layers { result == layer.last_tick(tick_hz) + 3 }
 
   var last_tick = 0
   for layer in @layers { last_tick = max(last_tick, layer.last_tick(tick_hz)) }
@@ -143,6 +145,37 @@ proof fn zero_leaves_one_more(total: F64, next: F64) {
   require identical(total + 0.0, total)
 
   claim identical(total + next + 0.0, total + next)
+}
+
+// The two cues have the same layers, but for the strength of one.
+pub spec fn differ_in_strength(a: Cue, b: Cue, at: Int) -> Bool {
+  a.strength == b.strength
+    and 0 <= at < a.layers.size
+    and a.layers.size == b.layers.size
+    and every other, layer in a.layers {
+      identical(
+        b.layers[other],
+        if other == at { Layer { ..layer, strength: b.layers[at].strength } } else { layer },
+      )
+    }
+}
+
+// An effect's strength changes neither a cue's length, nor its pose while that effect is silent.
+pub proof fn silent_strength_is_ignored(a: Cue, b: Cue, at: Int, tick: Int, tick_hz: Positive) {
+  require Int.min_value() <= tick <= Int.max_value()
+  require differ_in_strength(a, b, at), not a.layers[at].plays_in(tick, tick, tick_hz)
+
+  claim a.tick_count(tick_hz) == b.tick_count(tick_hz)
+  claim identical(a.pose_at(tick, tick_hz), b.pose_at(tick, tick_hz))
+
+  prove every other, layer in a.layers {
+    layer.last_tick(tick_hz) == b.layers[other].last_tick(tick_hz)
+  }
+
+  prove identical(
+    a.layers.map(layer => layer.pose_at(tick, tick_hz)),
+    b.layers.map(layer => layer.pose_at(tick, tick_hz)),
+  )
 }
 
 // The cabin is at neutral before tick 0, in the cue's last two ticks, and ever after.

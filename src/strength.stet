@@ -1,5 +1,5 @@
 // Finds a reduced strength at which a cue passes.
-import ./cue { Cue, Layer, Percent }
+import ./cue { Cue, Layer, Percent, silent_strength_is_ignored }
 import ./limit
 import ./motion { Reading }
 import ./platform { Platform, leg_count }
@@ -105,6 +105,28 @@ fn highest_passing(platform: Platform, cue: Cue, dial: Dial, edit suspects: List
   none
 }
 
+// No strength of an effect can mend a tick whose readings that effect has no part in.
+fn fails_without(platform: Platform, cue: Cue, at: Size, tick: Int) -> Bool {
+  require at < cue.layers.size
+
+  claim if result {
+    every strength: Percent { not passes_at(platform, cue, :layer(at), strength) }
+  }
+
+  if tick < 0 or cue.layers[at].plays_in(tick - 2, tick, platform.tick_hz) { return false }
+  if tick >= cue.tick_count(platform.tick_hz) or tick_passes(platform, cue, tick) { return false }
+
+  prove every strength: Percent { not passes_at(platform, cue, :layer(at), strength) } by {
+    spec weaker = Dial.layer(at).turned_to(strength, cue)
+    silent_strength_is_ignored(cue, weaker, at, tick - 2, platform.tick_hz)
+    silent_strength_is_ignored(cue, weaker, at, tick - 1, platform.tick_hz)
+    silent_strength_is_ignored(cue, weaker, at, tick, platform.tick_hz)
+    prove not tick_passes(platform, weaker, tick)
+  }
+
+  true
+}
+
 spec fn has_dial(suggestions: [Suggestion], dial: Dial) -> Bool {
   any each in suggestions { each.dial == dial }
 }
@@ -144,6 +166,7 @@ pub fn suggest(platform: Platform, cue: Cue, worst_tick: Int) -> List<Suggestion
   }
 
   for at in 0..cue.layers.size {
+    if fails_without(platform, cue, at, worst_tick) { continue }
     if highest_passing(platform, cue, :layer(at), edit suspects) is some(strength) {
       suggestions.push(Suggestion { dial: :layer(at), strength })
     }

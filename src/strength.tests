@@ -1,4 +1,4 @@
-import ./fixtures { heave_cue, layer_of, upright_platform }
+import ./fixtures { heave_cue, heave_layer, layer_of, upright_platform }
 
 fn swell(height: Int) -> Layer { layer_of("time_s,heave_mm\n0,0\n4,{height}\n8,0") }
 
@@ -44,4 +44,10 @@ test "mending the worst tick isn't enough" {
   late = Layer { ..swell(110), start: 10.0 }
   cue = Cue { name: "two peaks", layers: [swell(200), late] }
   expect suggest(upright_platform(), cue, 40) == [Suggestion { dial: :whole_cue, strength: 50 }]
+}
+
+test "an effect that ended two ticks before the worst tick can still mend it" {
+  // Only tick 3 fails, where the first effect's stop adds 7 mm to the second's start of 10 mm.
+  cue = Cue { name: "stop", layers: [heave_layer([0, 7]), heave_layer([0, 0, 0, 10, 10, 5])] }
+  expect suggest(upright_platform(), cue, 3).has(Suggestion { dial: :layer(0), strength: 71 })
 }
