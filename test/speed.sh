@@ -80,4 +80,18 @@ done
 
 expect_within "the table of 2,000 bumps" "$table_seconds" 0 --table Long
 
+# Prints a long, slow effect, which swells to $1 mm at 240 s and has sunk to $2 mm by 260 s.
+swell() {
+  hump "$1" 40 | awk -F, -v rest="$2" 'NR == 1 { print; print "0,0"; next }
+    { printf "%.3f,%.9f\n", $1 + 220, $2 + rest * ($1 > 20 ? ($1 - 20) / 20 : 0) }
+    END { print "298," rest; print "300,0" }'
+}
+
+# The swell is the worst fault, and 3% mends it. Under the rise, it has to be turned far lower.
+swell 315 6 > swell.csv
+hump 306.5 20 > rise.csv
+printf 'swell.csv 0\nrise.csv 270\n' | write_sheet
+expect_within "a swell that fails again under a later rise" "$check_seconds" 1
+expect_line 'Passes if only effect 1 (swell.csv) is turned down to 31%.'
+
 [ "$failures" = 0 ]
