@@ -94,4 +94,25 @@ printf 'swell.csv 0\nrise.csv 270\n' | write_sheet
 expect_within "a swell that fails again under a later rise" "$check_seconds" 1
 expect_line 'Passes if only effect 1 (swell.csv) is turned down to 31%.'
 
+# Nor does it matter how many strengths have to be tried: up or down, with the swell in one effect
+# or shared by two, and under one rise or under several that each need it a little lower.
+for heights in '315 6 307 307.5 308' '-359 -6 -350.5 -351 -351.5'; do
+  set -- $heights
+  hump "$3" 10 > rise1.csv
+  hump "$4" 10 > rise2.csv
+  hump "$5" 10 > rise3.csv
+  for parts in 1 2; do
+    swell "$(awk "BEGIN { print $1 / $parts }")" $(($2 / parts)) > swell.csv
+    for rises in 1 '1 2 3' '3 2 1'; do
+      {
+        yes swell.csv 0 | head -n "$parts"
+        start=262
+        for rise in $rises; do echo "rise$rise.csv" $start; start=$((start + 12)); done
+      } | write_sheet
+      expect_within "a swell of $1 mm in $parts, under rises $rises" "$check_seconds" 1
+      expect_line 'Passes if the whole cue'
+    done
+  done
+done
+
 [ "$failures" = 0 ]
