@@ -55,12 +55,21 @@ fn are_within(platform: Platform, readings: [Reading; leg_count]) -> Bool {
   true
 }
 
-fn first_failing_tick(platform: Platform, cue: Cue) -> Int? {
+// Looks from `start` to the cue's end, and then from tick 0 up to `start`.
+fn next_failing_tick(platform: Platform, cue: Cue, start: Int) -> Int? {
   claim (result is none)
     == every tick in 0..cue.tick_count(platform.tick_hz) { tick_passes(platform, cue, tick) }
 
+  tick_count = cue.tick_count(platform.tick_hz)
+  split = start.clamp(0, tick_count)
+  failing_tick_in(platform, cue, split, tick_count) else failing_tick_in(platform, cue, 0, split)
+}
+
+fn failing_tick_in(platform: Platform, cue: Cue, start: Int, end: Int) -> Int? {
+  claim (result is none) == every tick in start..end { tick_passes(platform, cue, tick) }
+
   var player = Player(platform, cue)
-  for tick in 0..cue.tick_count(platform.tick_hz) {
+  for tick in start..end {
     passes = are_within(platform, player.readings_at(tick))
     prove passes == tick_passes(platform, cue, tick)
     if not passes { return tick }
@@ -74,15 +83,16 @@ pub fn passes_at(platform: Platform, cue: Cue, dial: Dial, strength: Percent) ->
     tick_passes(platform, dial.turned_to(strength, cue), tick)
   }
 
-  first_failing_tick(platform, dial.turned_to(strength, cue)) is none
+  next_failing_tick(platform, dial.turned_to(strength, cue), 0) is none
 }
 
 // Returns the highest strength below the dial's setting that passes.
 //
 // This tries each in turn, because a binary search would be wrong: a weaker cue can fail where a
-// stronger one passes, as when one effect cancels another. To keep that quick, a strength is first
-// tried at the suspects, which are ticks that have failed before. Few get as far as a whole run.
-fn highest_passing(platform: Platform, cue: Cue, dial: Dial, edit suspects: List<Int>) -> Percent? {
+// stronger one passes, as when one effect cancels another. To keep that quick, each run starts at
+// the tick where the one before it failed, so all of them together only go around the cue a few
+// times.
+fn highest_passing(platform: Platform, cue: Cue, dial: Dial, worst_tick: Int) -> Percent? {
   claim if result is some(found) {
     found < dial.setting(cue) and passes_at(platform, cue, dial, found)
   }
@@ -91,15 +101,10 @@ fn highest_passing(platform: Platform, cue: Cue, dial: Dial, edit suspects: List
     not passes_at(platform, cue, dial, higher)
   }
 
+  var suspect = worst_tick
   for strength in reverse 1..dial.setting(cue) {
     weaker = dial.turned_to(strength, copy cue)  // The copy shares its effects.
-    tick_count = weaker.tick_count(platform.tick_hz)
-    if suspects.any(tick => 0 <= tick < tick_count and not tick_passes(platform, weaker, tick)) {
-      continue
-    }
-
-    tick = first_failing_tick(platform, weaker) else return strength
-    suspects.push(tick)
+    suspect = next_failing_tick(platform, weaker, suspect) else return strength
   }
 
   none
@@ -157,8 +162,8 @@ pub fn suggest(platform: Platform, cue: Cue, worst_tick: Int) -> List<Suggestion
     }
   }
 
-  var suggestions = List<Suggestion>(), suspects: List<Int> = [worst_tick]
-  if highest_passing(platform, cue, :whole_cue, edit suspects) is some(strength) {
+  var suggestions = List<Suggestion>()
+  if highest_passing(platform, cue, :whole_cue, worst_tick) is some(strength) {
     suggestions.push(Suggestion { dial: :whole_cue, strength })
 
     // Turning down a lone effect would be the same advice again.
@@ -167,7 +172,7 @@ pub fn suggest(platform: Platform, cue: Cue, worst_tick: Int) -> List<Suggestion
 
   for at in 0..cue.layers.size {
     if fails_without(platform, cue, at, worst_tick) { continue }
-    if highest_passing(platform, cue, :layer(at), edit suspects) is some(strength) {
+    if highest_passing(platform, cue, :layer(at), worst_tick) is some(strength) {
       suggestions.push(Suggestion { dial: :layer(at), strength })
     }
   }

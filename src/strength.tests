@@ -51,3 +51,9 @@ test "an effect that ended two ticks before the worst tick can still mend it" {
   cue = Cue { name: "stop", layers: [heave_layer([0, 7]), heave_layer([0, 0, 0, 10, 10, 5])] }
   expect suggest(upright_platform(), cue, 3).has(Suggestion { dial: :layer(0), strength: 71 })
 }
+
+test "a fault before the worst tick is mended too" {
+  late = Layer { ..swell(200), start: 10.0 }
+  cue = Cue { name: "two peaks", layers: [swell(110), late] }
+  expect suggest(upright_platform(), cue, 140) == [Suggestion { dial: :whole_cue, strength: 50 }]
+}
