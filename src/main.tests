@@ -99,6 +99,27 @@ test "a failing cue's report points out an effect that jumps" with scenarios {
   })
 }
 
+test "an effect that no tick sees doesn't pass without a warning" with scenarios {
+  (tick_hz, rows) = each(
+    ("10", "0.02,0\n0.05,900\n0.08,0"),  // A jolt between two ticks
+    ("0.1", "0,0\n1,900\n2,0"),          // A tick's length, given in place of the rate
+  )
+
+  expected = """
+    PASS Bump: 3 ticks
+      Warning: effect 1 (bump.csv) moves only between ticks, so it wasn't checked. Is tick_hz right?
+      No leg moves.
+
+    1 of 1 cue passed.
+
+    """
+  with_cues(bump, () => {
+    write_file("rig.json", upright_platform_json.replace(": 10,", ": {tick_hz},"))
+    write_file("show/bump.csv", "time_s,heave_mm\n{rows}")
+    expect run_on_cues() == CommandResult { stdout: expected }
+  })
+}
+
 test "a cue's name can't send codes to the terminal" with scenarios {
   with_cues(bump.replace("Bump", `\u001b[2J`), () => {
     result = run_on_cues()
