@@ -1,5 +1,5 @@
-// Each expected report here was worked out by hand.
-import ./cue { Layer }
+// Each expected report here was worked out by hand, or in whole numbers.
+import ./cue { Layer, Percent }
 import ./fixtures { heave_cue, heave_layer, layer_of, upright_platform }
 import ./platform { Limits }
 import ./verdict
@@ -78,4 +78,30 @@ test "a jump on any axis, either way, has a note that names its effect" {
 test "an effect's name can't send codes to the terminal" {
   expect notes_on([Layer { ..heave_layer([200, 0]), name: "\u{1b}[2J" }])
     == ["Note: effect 1 (\u{fffd}[2J) begins away from neutral, so it jumps at 0.000 s."]
+}
+
+// Rows are a third of a tick apart, so whole numbers say which of them fall on ticks.
+type Third = Int where 0 <= it <= 30
+type Heights = List<Height> where 2 <= it.size <= 8
+type Height = Int where -1 <= it <= 1
+
+test "a report warns of an effect exactly when it moves and no tick shows it" (
+  start: Third,
+  heights: Heights,
+  strength: Percent,
+) {
+  axis = each("surge_mm", "sway_mm", "heave_mm", "roll_deg", "pitch_deg", "yaw_deg")
+  other = heave_layer([0, each(0, 5, 200), 0])
+
+  var csv = "time_s,{axis}", is_seen = false
+  for row, height in heights {
+    csv.add("\n{F64(row) / 30.0},{F64(height) / 100.0}")
+    if height != 0 and (start + row) % 3 == 0 { is_seen = true }
+  }
+
+  layer = Layer { ..layer_of(csv), name: "shake.csv", start: F64(start) / 30.0, strength }
+  report = report_on(upright_platform(), Cue { name: "cue", layers: [other, layer] })
+  warnings = if heights.any(height => height != 0) and not is_seen { 1 } else { 0 }
+  expect report.count("Warning:") == warnings
+  expect report.count("Warning: effect 2 (shake.csv) moves only between ticks") == warnings
 }
