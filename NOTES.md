@@ -32,6 +32,8 @@
   in that order, each about its own axes. Angles don't wrap, so 359 to 1 goes the long way around.
 - Only ticks are checked, so a movement that's wholly between two ticks isn't seen. An effect's first
   or last row counts as on a tick if it's within a millionth of a tick of it.
+- A cue's report warns of each effect that moves, but is at neutral at every tick (to 0.001 mm or
+  degree, at full strength). The warning doesn't change the verdict or the exit code.
 - Speed is the change in length since the tick before, and acceleration is the change in speed since
   then. So a corner in an effect shows as acceleration one tick after its row.
 - Lengths, speeds and accelerations are each rounded to 0.001 before they're judged, and one that's

@@ -40,7 +40,20 @@ pub fn Layer.plays_in(self, first: Int, last: Int, tick_hz: Positive) -> Bool {
 // An effect adds nothing before its first row or after its last.
 fn Layer.pose_at(self, tick: Int, tick_hz: Positive) -> Pose {
   if tick < @first_tick(tick_hz) or tick > @last_tick(tick_hz) { return pose.neutral }
-  scaled(@effect.pose_at(F64(tick) / tick_hz - @start), @strength)
+  scaled(@full_pose_at(tick, tick_hz), @strength)
+}
+
+fn Layer.full_pose_at(self, tick: Int, tick_hz: Positive) -> Pose {
+  @effect.pose_at(F64(tick) / tick_hz - @start)
+}
+
+// A verdict says nothing about such an effect, however violent it is.
+pub fn Layer.moves_only_between_ticks(self, tick_hz: Positive) -> Bool {
+  for tick in @first_tick(tick_hz)..=@last_tick(tick_hz) {
+    if @full_pose_at(tick, tick_hz).is_off_neutral() { return false }
+  }
+
+  @effect.moves()
 }
 
 fn scaled(pose: Pose, strength: Percent) -> Pose { pose * (F64(strength) / 100.0) }

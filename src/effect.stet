@@ -12,6 +12,8 @@ pub type Effect { keyframes: List<Keyframe> }
 pub fn Effect.first(self) -> Keyframe { @keyframes[0] }
 pub fn Effect.last(self) -> Keyframe { @keyframes[@keyframes.size - 1] }
 
+pub fn Effect.moves(self) -> Bool { @keyframes.any(keyframe => keyframe.pose.is_off_neutral()) }
+
 // Each axis moves in a straight line between keyframes. A time beyond either end gets that end's
 // pose.
 pub fn Effect.pose_at(self, time: F64) -> Pose {

@@ -18,6 +18,11 @@ pub Pose is vector
 
 pub const neutral = Pose {}
 
+// An offset that rounds to 0.000 doesn't count, since it can come from floating-point error alone.
+pub fn Pose.is_off_neutral(self) -> Bool {
+  [@surge, @sway, @heave, @roll, @pitch, @yaw].any(offset => offset.abs() >= 0.0005)
+}
+
 // A pose with its sines and cosines worked out, so that all six joints can share them.
 pub type Placement { x_axis: Point, y_axis: Point, z_axis: Point, shift: Point }
 

@@ -14,11 +14,13 @@ pub fn describe(platform: Platform, cue: Cue, verdict: Verdict) -> Text {
   name = printf.replace_control_chars(cue.name)
   ticks = "{cue.tick_count(platform.tick_hz)} ticks"
   worst = "  {describe_worst(platform, verdict.worst)}\n"
-  if verdict.passes() { return "PASS {name}: {ticks}\n{worst}" }
+  warnings = unseen_warnings(platform, cue).map(warning => "  {warning}\n").join("")
+  if verdict.passes() { return "PASS {name}: {ticks}\n{warnings}{worst}" }
 
   var text = "FAIL {name}: {verdict.findings.size.with_noun("finding", "findings")} in {ticks}\n"
   for line in findings_table(platform, verdict.findings).lines() { text.add("  {line}\n") }
   for note in jump_notes(cue) { text.add("  {note}\n") }
+  text.add(warnings)
   text.add(worst)
   for suggestion in verdict.suggestions { text.add("  {describe_suggestion(cue, suggestion)}\n") }
   if verdict.suggestions.is_empty() { text.add("  No lower strength passes, down to 1%.\n") }
@@ -59,6 +61,17 @@ fn jump_notes(cue: Cue) -> List<Text> {
   }
 
   notes
+}
+
+fn unseen_warnings(platform: Platform, cue: Cue) -> List<Text> {
+  var warnings = List<Text>()
+  for at, layer in cue.layers {
+    if not layer.moves_only_between_ticks(platform.tick_hz) { continue }
+    problem = "moves only between ticks, so it wasn't checked"
+    warnings.push("Warning: {layer_name(cue, at)} {problem}. Is tick_hz right?")
+  }
+
+  warnings
 }
 
 // A cue may play one file twice, so an effect is named by its position too.

@@ -116,12 +116,26 @@ fn expected_notes(at: Int, scene: Scene, cue: Cue) -> List<Text> {
   notes
 }
 
+fn expected_warnings(at: Int, cue: Cue, rate: Rate) -> List<Text> {
+  var warnings = List<Text>()
+  for number, layer in cue.layers {
+    if not layer.moves_only_between_ticks(rate.tick_hz) { continue }
+    effect = "effect {number + 1} ({effect_file(at, number)})"
+    warnings.push(
+      "Warning: {effect} moves only between ticks, so it wasn't checked. Is tick_hz right?"
+    )
+  }
+
+  warnings
+}
+
 fn expected_report(rig: Rig, at: Int, scene: Scene) -> List<Text> {
   (platform, cue) = (rig.platform(), scene.cue(rig.rate))
   outcome = verdict.check(platform, cue)
   ticks = "{cue.tick_count(platform.tick_hz)} ticks"
+  warnings = expected_warnings(at, cue, rig.rate)
   if outcome.findings.is_empty() {
-    return ["PASS {cue_name(at)}: {ticks}", expected_worst(platform, outcome), ""]
+    return ["PASS {cue_name(at)}: {ticks}"] + warnings + [expected_worst(platform, outcome), ""]
   }
 
   count = outcome.findings.size.with_noun("finding", "findings")
@@ -132,6 +146,7 @@ fn expected_report(rig: Rig, at: Int, scene: Scene) -> List<Text> {
 
   lines += outcome.findings.map(finding => expected_row(platform, finding))
   lines += expected_notes(at, scene, cue)
+  lines += warnings
   lines.push(expected_worst(platform, outcome))
   for suggestion in outcome.suggestions {
     subject = match suggestion.dial {
