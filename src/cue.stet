@@ -180,15 +180,6 @@ pub proof fn silent_strength_is_ignored(a: Cue, b: Cue, at: Int, tick: Int, tick
 
   claim a.tick_count(tick_hz) == b.tick_count(tick_hz)
   claim identical(a.pose_at(tick, tick_hz), b.pose_at(tick, tick_hz))
-
-  prove every other, layer in a.layers {
-    layer.last_tick(tick_hz) == b.layers[other].last_tick(tick_hz)
-  }
-
-  prove identical(
-    a.layers.map(layer => layer.pose_at(tick, tick_hz)),
-    b.layers.map(layer => layer.pose_at(tick, tick_hz)),
-  )
 }
 
 // The cabin is at neutral before tick 0, in the cue's last two ticks, and ever after.

@@ -77,5 +77,11 @@ pub proof fn a_suggestion_passes_when_taken(platform: Platform, cue: Cue, taken:
     prove every tick in 0..turned.tick_count(platform.tick_hz) {
       strength.tick_passes(platform, turned, tick)
     }
+
+    // So the check's first finding, if it had one, would be at a tick that passes.
+    if check(platform, turned) returns rerun and rerun.findings.first() is some(first) {
+      prove findings.is_failing(platform, turned, first.leg, first.limit, first.first_tick)
+      prove not strength.tick_passes(platform, turned, first.first_tick)
+    }
   }
 }
