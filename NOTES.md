@@ -8,6 +8,17 @@
 - **What does it do before an effect's first row and after its last?** The checker takes the effect
   to add nothing there. One that begins or ends away from neutral makes the cabin jump, and the jump
   is held to the limits. The other reading, that the last pose is held, would let that jump pass.
+- **When one effect starts just as another ends, do both play on that tick?** The checker adds both.
+  So if the first ends 100 mm up and the second begins there, it sees 200 mm for one tick, fails the
+  cue and suggests 1%. Starting the second a tick later passes. The alternative is to leave out an
+  effect's last row where another effect begins.
+- **Should a movement between ticks fail a cue?** It doesn't. There's a warning if the ticks see
+  nothing of an effect, but none if they see part of it, so a 900 mm spike between two ticks of a
+  gentle effect passes. The alternatives are to refuse such an effect, or to hold its rows to the
+  travel limits too.
+- **Does the simulator move a row to the nearest tick?** The checker doesn't. At 60 Hz, a last row at
+  0.033333 s is just before tick 2, so its pose is never checked, and nothing warns of that. It takes
+  eight decimals to be sure of landing on a tick at that rate. The alternative is a wider tolerance.
 - **Which effect is turned down when several play together?** The checker suggests a strength for
   the whole cue, and also one for each effect that can mend the cue by itself.
 - **Which leg is the worst?** The checker picks the one that uses the largest share of any of its
@@ -28,6 +39,7 @@
 - Only the cues in the sheet are checked. To check an effect alone too, give it a cue of its own.
 - The cabin is at rest at neutral before tick 0. A cue runs until two ticks after its last effect's
   last tick, when the cabin is at rest there again.
+- A sheet that's reached through a link names its effects from the link's folder.
 - Effects are added one axis at a time, angles included. The cabin then turns by yaw, pitch and roll
   in that order, each about its own axes. Angles don't wrap, so 359 to 1 goes the long way around.
 - Only ticks are checked, so a movement that's wholly between two ticks isn't seen. An effect's first

@@ -23,6 +23,10 @@ Turbulence and touchdown each pass alone, but the report ends with the two toget
     3 of 4 cues passed.
 
 To take a suggestion, write it as that cue's or that effect's `strength_percent`. Any one is enough.
+Check again if you choose a lower one, which can fail where effects cancel each other.
+
+Only ticks are checked. The report warns of an effect that moves only between them, but not of a
+spike between two ticks of an effect that otherwise moves.
 
 To get every leg's length, speed and acceleration at every tick as CSV, without checking them:
 
@@ -82,6 +86,7 @@ These are proved, for every platform and cue that the check finishes:
 - No leg uses a larger share of any limit than the worst leg does, and the value given is that leg's
   own. A leg that's within a limit never has a larger share than one that breaks a limit.
 - Once a sheet has been parsed, each of its cues and effects is loaded, with its start and strength.
+  That an effect gets the rows of the file that it names is only tested.
 
 The proofs start from the parsed files, and stop at the verdict, before it's put into words. They say
 nothing about movement between ticks. The rest is only tested:
@@ -92,6 +97,8 @@ nothing about movement between ticks. The rest is only tested:
 | The millionth of a tick within which a row is on a tick, and the rounding to 0.001 | By cases worked out by hand |
 | A finding's peak, and the order of findings | Against the model, and by hand |
 | Which leg is the worst in a tie | By hand |
+| The warning of an effect that moves only between ticks | On generated effects, and by hand |
+| The time taken by a cue with thousands of effects, or with many strengths to try | Against a quiet cue of the same length |
 | Reading the files, the report's text, `--table` and the exit codes | By running the whole program on generated files and comparing every line with the verdicts and readings, and by hand |
 | Refusing a mistake in a file | By hand, for each column of an effect and each limit, and for the other fields |
 
