@@ -1,0 +1,93 @@
+// Runs the real main on the example's platform, with cases whose output the owner gave.
+import server/scenarios { CommandResult, run_command, write_file }
+import ./main
+
+const platform_json: [u8] = embed "../example/platform.json"
+
+fn with_example(tick_hz: Int, cues: Str, scene: fn()) {
+  scenarios.run(main.main, autostart: false, () => {
+    write_file("platform.json", platform_json.replace(`"tick_hz": 50`, "\"tick_hz\": {tick_hz}"))
+    write_file("cues.json", "\{\"cues\": [{cues}]}")
+    scene()
+  })
+}
+
+test "a jolt in a last row that's timed to six decimals fails" with scenarios {
+  cues = `
+    {"name": "Jolt", "effects": [{"file": "jolt.csv"}]}
+    `
+  expected = """
+    FAIL Jolt: 18 findings in 5 ticks
+      ticks  seconds      leg  fault                        peak  limit        peak at
+      2-2    0.033-0.033    1  too long                 2586.870  2050 mm      0.033 s
+      2-3    0.033-0.050    1  too fast                48184.985  500 mm/s     0.050 s
+      2-4    0.033-0.067    1  accelerates too hard  5780684.484  6000 mm/s^2  0.050 s
+      2-2    0.033-0.033    2  too long                 2586.871  2050 mm      0.033 s
+      2-3    0.033-0.050    2  too fast                48184.944  500 mm/s     0.050 s
+      2-4    0.033-0.067    2  accelerates too hard  5780679.561  6000 mm/s^2  0.050 s
+      2-2    0.033-0.033    3  too long                 2586.917  2050 mm      0.033 s
+      2-3    0.033-0.050    3  too fast                48183.700  500 mm/s     0.050 s
+      2-4    0.033-0.067    3  accelerates too hard  5780530.421  6000 mm/s^2  0.050 s
+      2-2    0.033-0.033    4  too long                 2586.917  2050 mm      0.033 s
+      2-3    0.033-0.050    4  too fast                48183.700  500 mm/s     0.050 s
+      2-4    0.033-0.067    4  accelerates too hard  5780530.421  6000 mm/s^2  0.050 s
+      2-2    0.033-0.033    5  too long                 2586.871  2050 mm      0.033 s
+      2-3    0.033-0.050    5  too fast                48184.944  500 mm/s     0.050 s
+      2-4    0.033-0.067    5  accelerates too hard  5780679.561  6000 mm/s^2  0.050 s
+      2-2    0.033-0.033    6  too long                 2586.870  2050 mm      0.033 s
+      2-3    0.033-0.050    6  too fast                48184.985  500 mm/s     0.050 s
+      2-4    0.033-0.067    6  accelerates too hard  5780684.484  6000 mm/s^2  0.050 s
+      Note: effect 1 (jolt.csv) ends away from neutral, so it jumps at 0.033 s.
+      Worst leg: 1, at 96344.7% of its acceleration limit (5780684.484 mm/s^2 at 0.050 s).
+      No lower strength passes, down to 1%.
+
+    0 of 1 cue passed.
+
+    """
+  with_example(60, cues, () => {
+    write_file("jolt.csv", "time_s,heave_mm\n0,0\n0.016667,0.5\n0.033333,900\n")
+    expect run_command("platform.json cues.json")
+      == CommandResult { exit_code: 1, stdout: expected }
+  })
+}
+
+test "the table has a first and a last row that are timed to six decimals" with scenarios {
+  cues = `
+    {"name": "Step", "effects": [{"file": "step.csv"}]}
+    `
+  expected = """
+    tick,time_s,leg1_length_mm,leg1_speed_mm_s,leg1_acceleration_mm_s2,leg2_length_mm,leg2_speed_mm_s,leg2_acceleration_mm_s2,leg3_length_mm,leg3_speed_mm_s,leg3_acceleration_mm_s2,leg4_length_mm,leg4_speed_mm_s,leg4_acceleration_mm_s2,leg5_length_mm,leg5_speed_mm_s,leg5_acceleration_mm_s2,leg6_length_mm,leg6_speed_mm_s,leg6_acceleration_mm_s2
+    0,0.000000,1783.787,0.000,0.000,1783.789,0.000,0.000,1783.855,0.000,0.000,1783.855,0.000,0.000,1783.789,0.000,0.000,1783.787,0.000,0.000
+    1,0.016667,1784.207,25.228,1513.708,1784.209,25.228,1513.706,1784.276,25.227,1513.649,1784.276,25.227,1513.649,1784.209,25.228,1513.706,1784.207,25.228,1513.708
+    2,0.033333,1784.207,0.000,-1513.708,1784.209,0.000,-1513.706,1784.276,0.000,-1513.649,1784.276,0.000,-1513.649,1784.209,0.000,-1513.706,1784.207,0.000,-1513.708
+    3,0.050000,1783.787,-25.228,-1513.708,1783.789,-25.228,-1513.706,1783.855,-25.227,-1513.649,1783.855,-25.227,-1513.649,1783.789,-25.228,-1513.706,1783.787,-25.228,-1513.708
+    4,0.066667,1783.787,0.000,1513.708,1783.789,0.000,1513.706,1783.855,0.000,1513.649,1783.855,0.000,1513.649,1783.789,0.000,1513.706,1783.787,0.000,1513.708
+
+    """
+  with_example(60, cues, () => {
+    write_file("step.csv", "time_s,heave_mm\n0.016667,0.5\n0.033333,0.5\n")
+    expect run_command("platform.json cues.json --table Step") == CommandResult { stdout: expected }
+  })
+}
+
+test "a last row that's near a tick makes the cue a tick longer" with scenarios {
+  cues = `
+    {"name": "Near", "effects": [{"file": "near.csv"}]},
+    {"name": "Far", "effects": [{"file": "far.csv"}]}
+    `
+  expected = """
+    PASS Near: 5 ticks
+      Worst leg: 1, at 10.1% of its acceleration limit (605.447 mm/s^2 at 0.033 s).
+
+    PASS Far: 4 ticks
+      Worst leg: 1, at 10.1% of its acceleration limit (605.447 mm/s^2 at 0.033 s).
+
+    2 of 2 cues passed.
+
+    """
+  with_example(60, cues, () => {
+    write_file("near.csv", "time_s,heave_mm\n0,0\n0.016667,0.1\n0.03332,0\n")
+    write_file("far.csv", "time_s,heave_mm\n0,0\n0.016667,0.1\n0.03331,0\n")
+    expect run_command("platform.json cues.json") == CommandResult { stdout: expected }
+  })
+}
