@@ -16,9 +16,6 @@
   nothing of an effect, but none if they see part of it, so a 900 mm spike between two ticks of a
   gentle effect passes. The alternatives are to refuse such an effect, or to hold its rows to the
   travel limits too.
-- **Does the simulator move a row to the nearest tick?** The checker doesn't. At 60 Hz, a last row at
-  0.033333 s is just before tick 2, so its pose is never checked, and nothing warns of that. It takes
-  eight decimals to be sure of landing on a tick at that rate. The alternative is a wider tolerance.
 - **Which effect is turned down when several play together?** The checker suggests a strength for
   the whole cue, and also one for each effect that can mend the cue by itself.
 - **Which leg is the worst?** The checker picks the one that uses the largest share of any of its
@@ -33,6 +30,7 @@
 4. Any reduced strength that is suggested has been rerun and passes at every tick.
 5. No leg comes closer to a limit, or goes further past one, than the leg that's called the worst.
 6. A mistake in a file is refused, and never read as "no movement" or "no limit".
+7. A first or last row within a thousandth of a tick of a tick is checked at that tick.
 
 ## Other rules
 
@@ -42,8 +40,9 @@
 - A sheet that's reached through a link names its effects from the link's folder.
 - Effects are added one axis at a time, angles included. The cabin then turns by yaw, pitch and roll
   in that order, each about its own axes. Angles don't wrap, so 359 to 1 goes the long way around.
-- Only ticks are checked, so a movement that's wholly between two ticks isn't seen. An effect's first
-  or last row counts as on a tick if it's within a millionth of a tick of it.
+- Only ticks are checked, so a movement that's wholly between two ticks isn't seen.
+- A first or last row that's on a tick and away from neutral gives the effect's pose at that tick,
+  whatever other rows are near. If both are, the last one does. A row at neutral hides no other row.
 - A cue's report warns of each effect that moves, but is at neutral at every tick (to 0.001 mm or
   degree, at full strength). The warning doesn't change the verdict or the exit code.
 - Speed is the change in length since the tick before, and acceleration is the change in speed since

@@ -64,6 +64,11 @@ and z), `roll_deg`, `pitch_deg` and `yaw_deg` (about them). Each is an offset fr
     20,0,0
 
 The cabin moves in a straight line between rows, and an effect adds nothing outside them.
+
+An effect's first or last row counts as on a tick if it's within a thousandth of a tick of it. For
+that, a time needs five decimals at up to 200 Hz, six at up to 2,000 Hz, and one more for each
+further factor of ten. If `start_s` is rounded too, give both one more decimal.
+
 [NOTES.md](NOTES.md) has the other rules, and what the spec leaves open.
 
 ## What's proved and what's tested
@@ -94,7 +99,8 @@ nothing about movement between ticks. The rest is only tested:
 | What | How it's tested |
 |-|-|
 | The arithmetic: when an effect plays, its pose between rows, scaling by a strength, and a leg's length, speed, acceleration and share of a limit | Against a separate slow model on generated platforms and cues, and by cases worked out by hand |
-| The millionth of a tick within which a row is on a tick, and the rounding to 0.001 | By cases worked out by hand |
+| That a first or last row within a thousandth of a tick is played at that tick | On generated rows and rates, and by hand |
+| The rounding to 0.001 | By cases worked out by hand |
 | A finding's peak, and the order of findings | Against the model, and by hand |
 | Which leg is the worst in a tie | By hand |
 | The warning of an effect that moves only between ticks | On generated effects, and by hand |

@@ -11,19 +11,27 @@ pub data Layer { name: Text, effect: Frozen<Effect>, start: Seconds = 0.0, stren
 // The cue's strength applies on top of each layer's own.
 pub data Cue { name: Text, layers: List<Layer>, strength: Percent = 100 }
 
-// A time this close to a tick, in ticks, is on it. In floats, 0.29 s at 100 Hz is just under 29.
-const tick_tolerance = 1e-6
+// Times within a thousandth of a tick are the same moment. The little extra keeps floating-point
+// error from ruling out exactly a thousandth.
+const tick_tolerance = 1e-3 + 1e-8
+
+// Takes two times in ticks.
+fn is_same_moment(a: F64, b: F64) -> Bool { a - tick_tolerance <= b <= a + tick_tolerance }
+
+// These are the times of the first and last rows in the cue, in ticks.
+fn Layer.begins(self, tick_hz: Positive) -> F64 { (@start + @effect.first().time) * tick_hz }
+fn Layer.ends(self, tick_hz: Positive) -> F64 { (@start + @effect.last().time) * tick_hz }
 
 fn Layer.first_tick(self, tick_hz: Positive) -> Int {
   claim never panics
 
-  whole_ticks(((@start + @effect.first().time) * tick_hz - tick_tolerance).ceil())
+  whole_ticks((@begins(tick_hz) - tick_tolerance).ceil())
 }
 
 fn Layer.last_tick(self, tick_hz: Positive) -> Int {
   claim never panics
 
-  whole_ticks(((@start + @effect.last().time) * tick_hz + tick_tolerance).floor())
+  whole_ticks((@ends(tick_hz) + tick_tolerance).floor())
 }
 
 fn whole_ticks(ticks: F64) -> Int {
@@ -43,7 +51,17 @@ fn Layer.pose_at(self, tick: Int, tick_hz: Positive) -> Pose {
   scaled(@full_pose_at(tick, tick_hz), @strength)
 }
 
+// A first or last row that's on the tick is played as written, since a steep edge could hide it
+// otherwise. One at neutral has nothing to check, and mustn't hide a row that's beside it.
 fn Layer.full_pose_at(self, tick: Int, tick_hz: Positive) -> Pose {
+  if is_same_moment(@ends(tick_hz), F64(tick)) and @effect.last().pose.is_off_neutral() {
+    return @effect.last().pose
+  }
+
+  if is_same_moment(@begins(tick_hz), F64(tick)) and @effect.first().pose.is_off_neutral() {
+    return @effect.first().pose
+  }
+
   @effect.pose_at(F64(tick) / tick_hz - @start)
 }
 

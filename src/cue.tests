@@ -65,6 +65,12 @@ test "a first or last row near a tick is played there in full, however close its
   expect Cue { name: "jolt", layers: [layer] }.pose_at(tick, hz) == Pose { heave: 900.0 }
 }
 
+test "a first or last row at neutral doesn't hide a jolt on the same tick" {
+  rows = each("0,0\n0.1,900\n0.10005,0", "0.09995,0\n0.1,900\n0.2,0", "0.1,0\n0.10005,900")
+  cue = Cue { name: "edge", layers: [layer_of("time_s,heave_mm\n{rows}")] }
+  expect cue.pose_at(1, 10.0) == Pose { heave: 900.0 }
+}
+
 test "six decimals put a first and a last row on their ticks, up to 2,000 Hz" (
   rate: Hertz,
   tick: Tick,
