@@ -91,3 +91,26 @@ test "a last row that's near a tick makes the cue a tick longer" with scenarios 
     expect run_command("platform.json cues.json") == CommandResult { stdout: expected }
   })
 }
+
+test "a file that was cut short gets a note, even if its cue passes" with scenarios {
+  cues = `
+    {"name": "Cut short", "effects": [{"file": "cut.csv", "start_s": 0.5}]},
+    {"name": "Back at neutral", "effects": [{"file": "dust.csv"}]}
+    `
+  expected = """
+    PASS Cut short: 78 ticks
+      Note: effect 1 (cut.csv) ends away from neutral, so it jumps at 1.500 s.
+      Worst leg: 1, at 71.5% of its acceleration limit (4289.482 mm/s^2 at 1.520 s).
+
+    PASS Back at neutral: 103 ticks
+      Worst leg: 1, at 2.8% of its acceleration limit (168.230 mm/s^2 at 1.020 s).
+
+    2 of 2 cues passed.
+
+    """
+  with_example(50, cues, () => {
+    write_file("cut.csv", "time_s,heave_mm\n0,0\n1,2\n")
+    write_file("dust.csv", "time_s,heave_mm\n0,0\n1,2\n2,0.0004\n")
+    expect run_command("platform.json cues.json") == CommandResult { stdout: expected }
+  })
+}
