@@ -58,9 +58,9 @@ test "a cue that doesn't move says so" {
   expect report_on(upright_platform(), heave_cue([0, 0])) == "PASS cue: 4 ticks\n  No leg moves.\n"
 }
 
-test "a jump on any axis, either way, has a note that names its effect" {
+test "a jump on any axis, either way, has a note that names its effect, whatever the verdict" {
   axis = each("surge_mm", "sway_mm", "heave_mm", "roll_deg", "pitch_deg", "yaw_deg")
-  amount = each("0.001", "-30")
+  amount = each("0.0005", "0.001", "-30")
   begins = "Note: effect 2 (step.csv) begins away from neutral, so it jumps at 2.500 s."
   ends = "Note: effect 2 (step.csv) ends away from neutral, so it jumps at 3.000 s."
   (first, last, notes) = each(
@@ -68,11 +68,25 @@ test "a jump on any axis, either way, has a note that names its effect" {
     ("0", amount, "{ends}"),
     (amount, amount, "{begins} {ends}"),
     ("-0", "0", ""),
+    ("0.00049", "-0.00049", ""),
   )
 
   step = layer_of("time_s,{axis}\n0.5,{first}\n0.7,1\n1,{last}")
-  failing = heave_layer([0, 200, 0])
-  expect notes_on([failing, Layer { ..step, name: "step.csv", start: 2.0 }]).join(" ") == notes
+  other = heave_layer([0, each(0, 200), 0])
+  layer = Layer { ..step, name: "step.csv", start: 2.0, strength: each(1, 100) }
+  expect notes_on([other, layer]).join(" ") == notes
+}
+
+test "a pass has its notes first, and then its warnings" {
+  unseen = layer_of("time_s,heave_mm\n0.02,0\n0.05,9\n0.08,0")
+  expect report_on(upright_platform(), Cue { name: "cue", layers: [unseen, heave_layer([0, 3])] })
+    == """
+      PASS cue: 4 ticks
+        Note: effect 2 (effect) ends away from neutral, so it jumps at 0.100 s.
+        Warning: effect 1 (effect) moves only between ticks, so it wasn't checked. Is tick_hz right?
+        Worst leg: 1, at 40.0% of its acceleration limit (600.000 mm/s^2 at 0.200 s).
+
+      """
 }
 
 test "an effect's name can't send codes to the terminal" {

@@ -133,9 +133,9 @@ fn expected_report(rig: Rig, at: Int, scene: Scene) -> List<Text> {
   (platform, cue) = (rig.platform(), scene.cue(rig.rate))
   outcome = verdict.check(platform, cue)
   ticks = "{cue.tick_count(platform.tick_hz)} ticks"
-  warnings = expected_warnings(at, cue, rig.rate)
+  remarks = expected_notes(at, scene, cue) + expected_warnings(at, cue, rig.rate)
   if outcome.findings.is_empty() {
-    return ["PASS {cue_name(at)}: {ticks}"] + warnings + [expected_worst(platform, outcome), ""]
+    return ["PASS {cue_name(at)}: {ticks}"] + remarks + [expected_worst(platform, outcome), ""]
   }
 
   count = outcome.findings.size.with_noun("finding", "findings")
@@ -145,8 +145,7 @@ fn expected_report(rig: Rig, at: Int, scene: Scene) -> List<Text> {
   ]
 
   lines += outcome.findings.map(finding => expected_row(platform, finding))
-  lines += expected_notes(at, scene, cue)
-  lines += warnings
+  lines += remarks
   lines.push(expected_worst(platform, outcome))
   for suggestion in outcome.suggestions {
     subject = match suggestion.dial {
