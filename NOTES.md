@@ -58,7 +58,8 @@
   safety margin, and says nothing about lower strengths, which can fail if effects cancel each other.
 - An effect that plays alone gets a suggestion of its own only if the whole cue has none, as can
   happen when the sheet has already turned the cue down.
-- A failing cue's report has a note for each effect that begins or ends away from neutral.
+- A cue's report has a note for each effect that begins or ends away from neutral, which means that
+  some axis, as written, isn't 0 when rounded to 0.001. Notes come before warnings.
 - A leg's own limit that's `null` counts as left out, so the shared limit applies.
 - A file is refused for an unknown or repeated field or column, a blank cell, a number beyond a billion, a negative
   time, times that don't rise, an effect with fewer than two rows, a sheet or a cue with nothing in it,

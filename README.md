@@ -28,6 +28,9 @@ Check again if you choose a lower one, which can fail where effects cancel each 
 Only ticks are checked. The report warns of an effect that moves only between them, but not of a
 spike between two ticks of an effect that otherwise moves.
 
+Whether a cue passes or fails, the report notes each effect that begins or ends away from neutral,
+which may mean that its file was cut short. A note changes neither the verdict nor the exit code.
+
 To get every leg's length, speed and acceleration at every tick as CSV, without checking them:
 
     tmp/cuecheck example/platform.json example/cues.json --table "Rough landing"

@@ -5,7 +5,6 @@ import ./cue { Cue }
 import ./findings { Finding }
 import ./motion { places }
 import ./platform { Platform }
-import ./pose
 import ./strain { Strain }
 import ./strength { Suggestion }
 import ./verdict { Verdict }
@@ -14,13 +13,12 @@ pub fn describe(platform: Platform, cue: Cue, verdict: Verdict) -> Text {
   name = printf.replace_control_chars(cue.name)
   ticks = "{cue.tick_count(platform.tick_hz)} ticks"
   worst = "  {describe_worst(platform, verdict.worst)}\n"
-  warnings = unseen_warnings(platform, cue).map(warning => "  {warning}\n").join("")
-  if verdict.passes() { return "PASS {name}: {ticks}\n{warnings}{worst}" }
+  remarks = (jump_notes(cue) + unseen_warnings(platform, cue)).map(line => "  {line}\n").join("")
+  if verdict.passes() { return "PASS {name}: {ticks}\n{remarks}{worst}" }
 
   var text = "FAIL {name}: {verdict.findings.size.with_noun("finding", "findings")} in {ticks}\n"
   for line in findings_table(platform, verdict.findings).lines() { text.add("  {line}\n") }
-  for note in jump_notes(cue) { text.add("  {note}\n") }
-  text.add(warnings)
+  text.add(remarks)
   text.add(worst)
   for suggestion in verdict.suggestions { text.add("  {describe_suggestion(cue, suggestion)}\n") }
   if verdict.suggestions.is_empty() { text.add("  No lower strength passes, down to 1%.\n") }
@@ -49,12 +47,13 @@ fn findings_table(platform: Platform, findings: [Finding]) -> Text {
   unicode.format_table(rows, [:left, :left, :right, :left, :right, :left, :right])
 }
 
-// A jump isn't among an effect's rows, so without these its findings would be hard to explain.
+// A jump isn't among an effect's rows, so without these its findings would be hard to explain. In a
+// cue that passes, they're the only sign of a file that was cut short.
 fn jump_notes(cue: Cue) -> List<Text> {
   var notes = List<Text>()
   for at, layer in cue.layers {
     for (verb, keyframe) in [("begins", layer.effect.first()), ("ends", layer.effect.last())] {
-      if keyframe.pose == pose.neutral { continue }
+      if not keyframe.pose.is_off_neutral() { continue }
       time = (layer.start + keyframe.time).to_fixed(3)
       notes.push("Note: {layer_name(cue, at)} {verb} away from neutral, so it jumps at {time} s.")
     }
