@@ -45,6 +45,9 @@ pub fn heave_layer(heights: [Int]) -> Layer {
   layer_of(csv)
 }
 
+// Returns the cue that a sheet of these effects gives on the upright platform.
+pub fn cue_of(layers: List<Layer>) -> Cue { Cue { name: "cue", layers } }
+
 pub fn heave_cue(heights: [Int]) -> Cue { Cue { name: "cue", layers: [heave_layer(heights)] } }
 
 pub const upright_platform_json = `

@@ -62,6 +62,32 @@ pub fn Script.csv(self, rate: Rate) -> Text {
   csv
 }
 
+// Names two of a scene's scripts, or one twice.
+pub data Joint { earlier: u8, later: u8 }
+
+// Scripts seldom meet by chance, so this has one begin when and where another ends.
+pub fn Scene.joined(self, joint: Joint) -> Scene {
+  (from, to) = (Int(joint.earlier) % @scripts.size, Int(joint.later) % @scripts.size)
+  if from == to { return self }
+
+  // The earlier one is shortened, since a script can't begin after step 18.
+  var scene = copy self
+  edit earlier = scene.scripts[from]
+  earlier.start %= 4
+  for edit row in earlier.rows { row.pause %= 4 }
+  (end, axes) = (earlier.start + earlier.step_of(3), earlier.rows[3].axes)
+
+  scene.scripts[to].start = end / 2
+  scene.scripts[to].rows[0] = Row { pause: end - end / 2, axes }
+  scene
+}
+
+pub fn Script.hands_over_to(self, later: Script) -> Bool {
+  @start + @step_of(3) == later.start + later.step_of(0)
+    and @rows[3].axes == later.rows[0].axes
+    and @rows[3].axes != [0; 6]
+}
+
 pub fn Scene.cue(self, rate: Rate) -> Cue {
   layers = @scripts.map(script => Layer {
     ..layer_of(script.csv(rate)),

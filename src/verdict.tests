@@ -4,7 +4,7 @@
 import vectors { vec3 }
 import extra/space
 import ./limit { Limit }
-import ./scenes { Rig, Scene, Script }
+import ./scenes { Joint, Rig, Scene, Script }
 
 fn Script.model_axis(self, axis: Int, tick: Int) -> F64 {
   step = 2 * tick - @start
@@ -21,8 +21,13 @@ fn Script.model_axis(self, axis: Int, tick: Int) -> F64 {
 }
 
 fn Scene.model_length(self, platform: Platform, leg: Int, tick: Int) -> F64 {
+  counted = @scripts.filter(script => {
+    script.start + script.step_of(3) != 2 * tick
+      or not @scripts.any(later => script.hands_over_to(later))
+  })
+
   [x, y, z, roll, pitch, yaw] = List.filled_by(6, axis => {
-    @scripts.sum(script => script.model_axis(axis, tick)) * F64(@strength) / 100.0
+    counted.sum(script => script.model_axis(axis, tick)) * F64(@strength) / 100.0
   }) else panic("there are six axes")
 
   turn = space.Quat.from_euler(:zyx, yaw.to_radians(), pitch.to_radians(), roll.to_radians())
@@ -119,8 +124,8 @@ fn Scene.model_suggestions(self, platform: Platform) -> List<Suggestion> {
   suggestions
 }
 
-test "the findings and the worst leg match the model's" (rig: Rig, scene: Scene) {
-  platform = rig.platform()
+test "the findings and the worst leg match the model's" (rig: Rig, drawn: Scene, joint: Joint) {
+  (platform, scene) = (rig.platform(), each(drawn, drawn.joined(joint)))
   verdict = check(platform, scene.cue(rig.rate))
   all = scene.model_series(platform)
   expect verdict.findings.map(each => (Int(each.leg), each.limit, each.first_tick, each.last_tick))
@@ -146,8 +151,8 @@ test "the findings and the worst leg match the model's" (rig: Rig, scene: Scene)
   }
 }
 
-test "the suggestions match the model's" (rig: Rig, scene: Scene) {
+test "the suggestions match the model's" (rig: Rig, drawn: Scene, joint: Joint) {
   set_time_limit(120s)
-  platform = rig.platform()
+  (platform, scene) = (rig.platform(), each(drawn, drawn.joined(joint)))
   expect check(platform, scene.cue(rig.rate)).suggestions == scene.model_suggestions(platform)
 }

@@ -102,11 +102,14 @@ fn expected_notes(at: Int, scene: Scene, cue: Cue) -> List<Text> {
   var notes = List<Text>()
   for number, script in scene.scripts {
     layer = cue.layers[number]
-    for (verb, row, time) in [
-      ("begins", script.rows[0], layer.effect.first().time),
-      ("ends", script.rows[3], layer.effect.last().time),
+    peers = scene.scripts.filter(other => other.strength == script.strength)
+    takes_over = peers.any(other => other.hands_over_to(script))
+    hands_over = peers.any(other => script.hands_over_to(other))
+    for (verb, row, time, is_joined) in [
+      ("begins", script.rows[0], layer.effect.first().time, takes_over),
+      ("ends", script.rows[3], layer.effect.last().time, hands_over),
     ] {
-      if row.axes == [0; 6] { continue }
+      if row.axes == [0; 6] or is_joined { continue }
       effect = "effect {number + 1} ({effect_file(at, number)})"
       when = (layer.start + time).to_fixed(3)
       notes.push("Note: {effect} {verb} away from neutral, so it jumps at {when} s.")
