@@ -8,10 +8,6 @@
 - **What does it do before an effect's first row and after its last?** The checker takes the effect
   to add nothing there. One that begins or ends away from neutral makes the cabin jump, and the jump
   is held to the limits. The other reading, that the last pose is held, would let that jump pass.
-- **When one effect starts just as another ends, do both play on that tick?** The checker adds both.
-  So if the first ends 100 mm up and the second begins there, it sees 200 mm for one tick, fails the
-  cue and suggests 1%. Starting the second a tick later passes. The alternative is to leave out an
-  effect's last row where another effect begins.
 - **Should a movement between ticks fail a cue?** It doesn't. There's a warning if the ticks see
   nothing of an effect, but none if they see part of it, so a 900 mm spike between two ticks of a
   gentle effect passes. The alternatives are to refuse such an effect, or to hold its rows to the
@@ -24,13 +20,16 @@
 ## Rules that must always hold
 
 1. A cue passes only if every leg is within its travel, speed and acceleration limits at every tick.
-2. Effects that play together are added before limits are tested.
+2. At a handover the pose is counted exactly once. Everywhere else, effects that play together are
+   added before limits are tested.
 3. Consecutive failing ticks for one leg and limit form exactly one finding, and no finding covers a
    tick that passes.
-4. Any reduced strength that is suggested has been rerun and passes at every tick.
+4. Any reduced strength that is suggested has been rerun, and passes at every tick when it's written
+   into the sheet.
 5. No leg comes closer to a limit, or goes further past one, than the leg that's called the worst.
 6. A mistake in a file is refused, and never read as "no movement" or "no limit".
-7. A first or last row within a thousandth of a tick of a tick is checked at that tick.
+7. A first or last row within a thousandth of a tick of a tick is checked at that tick, unless it's
+   handed over.
 
 ## Other rules
 
@@ -60,6 +59,9 @@
   happen when the sheet has already turned the cue down.
 - A cue's report has a note for each effect that begins or ends away from neutral, which means that
   some axis, as written, isn't 0 when rounded to 0.001. Notes come before warnings.
+- An effect can hand over to several, and several to one. A row gets no note if any of its handovers
+  is between equal strengths.
+- The warning goes by an effect's own rows, so a last row that's handed over on a tick counts as seen.
 - A leg's own limit that's `null` counts as left out, so the shared limit applies.
 - A file is refused for an unknown or repeated field or column, a blank cell, a number beyond a billion, a negative
   time, times that don't rise, an effect with fewer than two rows, a sheet or a cue with nothing in it,

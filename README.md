@@ -72,6 +72,12 @@ An effect's first or last row counts as on a tick if it's within a thousandth of
 that, a time needs five decimals at up to 200 Hz, six at up to 2,000 Hz, and one more for each
 further factor of ten. If `start_s` is rounded too, give both one more decimal.
 
+An effect *hands over* to one in its cue that begins later, if its last row and the other's first are
+at the same moment and hold the same pose, away from neutral. The same moment is within a thousandth
+of a tick, `start_s` included, and poses are compared as written, to 0.001. At a tick where both would
+play, only the later one does, at its own strength. The two rows get no note about a jump, unless the
+effects' own strengths differ. Effects that overlap, or that meet in different poses, are added.
+
 [NOTES.md](NOTES.md) has the other rules, and what the spec leaves open.
 
 ## What's proved and what's tested

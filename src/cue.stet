@@ -6,7 +6,13 @@ import ./pose { Pose }
 pub type Percent = Int where 1 <= it <= 100
 
 // One effect's part in a cue.
-pub data Layer { name: Text, effect: Frozen<Effect>, start: Seconds = 0.0, strength: Percent = 100 }
+pub data Layer {
+  name: Text,
+  effect: Frozen<Effect>,
+  start: Seconds = 0.0,
+  strength: Percent = 100,
+  gives_way: Bool = false,  // Another effect plays its last tick instead. See handover.mark.
+}
 
 // The cue's strength applies on top of each layer's own.
 pub data Cue { name: Text, layers: List<Layer>, strength: Percent = 100 }
@@ -16,19 +22,19 @@ pub data Cue { name: Text, layers: List<Layer>, strength: Percent = 100 }
 const tick_tolerance = 1e-3 + 1e-8
 
 // Takes two times in ticks.
-fn is_same_moment(a: F64, b: F64) -> Bool { a - tick_tolerance <= b <= a + tick_tolerance }
+pub fn is_same_moment(a: F64, b: F64) -> Bool { a - tick_tolerance <= b <= a + tick_tolerance }
 
 // These are the times of the first and last rows in the cue, in ticks.
-fn Layer.begins(self, tick_hz: Positive) -> F64 { (@start + @effect.first().time) * tick_hz }
-fn Layer.ends(self, tick_hz: Positive) -> F64 { (@start + @effect.last().time) * tick_hz }
+pub fn Layer.begins(self, tick_hz: Positive) -> F64 { (@start + @effect.first().time) * tick_hz }
+pub fn Layer.ends(self, tick_hz: Positive) -> F64 { (@start + @effect.last().time) * tick_hz }
 
-fn Layer.first_tick(self, tick_hz: Positive) -> Int {
+pub fn Layer.first_tick(self, tick_hz: Positive) -> Int {
   claim never panics
 
   whole_ticks((@begins(tick_hz) - tick_tolerance).ceil())
 }
 
-fn Layer.last_tick(self, tick_hz: Positive) -> Int {
+pub fn Layer.last_tick(self, tick_hz: Positive) -> Int {
   claim never panics
 
   whole_ticks((@ends(tick_hz) + tick_tolerance).floor())
@@ -45,9 +51,10 @@ pub fn Layer.plays_in(self, first: Int, last: Int, tick_hz: Positive) -> Bool {
   @first_tick(tick_hz) <= last and first <= @last_tick(tick_hz)
 }
 
-// An effect adds nothing before its first row or after its last.
+// An effect adds nothing before its first row, after its last, or at a tick that it hands over.
 fn Layer.pose_at(self, tick: Int, tick_hz: Positive) -> Pose {
   if tick < @first_tick(tick_hz) or tick > @last_tick(tick_hz) { return pose.neutral }
+  if @gives_way and tick == @last_tick(tick_hz) { return pose.neutral }
   scaled(@full_pose_at(tick, tick_hz), @strength)
 }
 

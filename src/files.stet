@@ -4,7 +4,8 @@ import settings
 import system { Setting }
 import ./cue { Cue, Layer }
 import ./effect { Effect }
-import ./input { Mistake }
+import ./handover
+import ./input { Mistake, Positive }
 import ./platform { Platform }
 import ./platform_file
 import ./sheet { CueEntry, Sheet }
@@ -49,7 +50,7 @@ spec fn is_as_listed(cue: Cue, entry: CueEntry) -> Bool {
 }
 
 // Reads each effect once, however many cues play it.
-pub fn LocatedSheet.load_cues(self) -> List<Cue> {
+pub fn LocatedSheet.load_cues(self, tick_hz: Positive) -> List<Cue> {
   // No cue or effect of the sheet is left out, and each keeps its start and its strength.
   claim if succeeds {
     result.size == @sheet.cues.size
@@ -61,15 +62,19 @@ pub fn LocatedSheet.load_cues(self) -> List<Cue> {
     effects[name] = Frozen.of(load(path, text => effect.parse(text)))
   }
 
-  @sheet.cues.map(entry => Cue {
-    name: entry.name,
-    strength: entry.strength_percent,
-    layers: entry.effects.map(each => Layer {
+  @sheet.cues.map(entry => {
+    layers = entry.effects.map(each => Layer {
       name: each.file,
       effect: effects.get(each.file) else panic("there's a path for each effect"),
       start: each.start_s,
       strength: each.strength_percent,
-    }),
+    })
+
+    Cue {
+      name: entry.name,
+      strength: entry.strength_percent,
+      layers: handover.mark(layers, tick_hz),
+    }
   })
 }
 

@@ -2,6 +2,7 @@
 import vectors { vec3 }
 import ./cue { Cue, Layer }
 import ./effect
+import ./handover
 import ./platform { Leg, Limits, Platform, per_leg }
 
 // Six upright legs, each 1,000 mm long at neutral, so that heave is exactly a leg's change in
@@ -46,7 +47,9 @@ pub fn heave_layer(heights: [Int]) -> Layer {
 }
 
 // Returns the cue that a sheet of these effects gives on the upright platform.
-pub fn cue_of(layers: List<Layer>) -> Cue { Cue { name: "cue", layers } }
+pub fn cue_of(layers: List<Layer>) -> Cue {
+  Cue { name: "cue", layers: handover.mark(layers, 10.0) }
+}
 
 pub fn heave_cue(heights: [Int]) -> Cue { Cue { name: "cue", layers: [heave_layer(heights)] } }
 

@@ -28,9 +28,9 @@ table Exit    | code: u8 {
   output_lost | 3
 }
 
-fn load_cues() -> List<Cue> {
+fn load_cues(platform: Platform) -> List<Cue> {
   sheet = settings.load(() => files.load_sheet(cli.given<Options>().sheet.setting()))
-  sheet.load_cues()
+  sheet.load_cues(platform.tick_hz)
 }
 
 fn print(text: Str) { io.with_stdout(add => add(text)) }
@@ -62,7 +62,7 @@ fn check_cues(platform: Platform, cues: [Cue]) -> Exit {
 // Every file is read before anything is printed, so that a mistake can't leave half a report.
 fn run(options: Options) -> Exit {
   platform = files.load_platform(options.platform.path())
-  cues = load_cues()
+  cues = load_cues(platform)
   name = options.table else return check_cues(platform, cues)
 
   cue = cues.first_where(each => each.name == name)

@@ -23,6 +23,18 @@ pub fn Pose.is_off_neutral(self) -> Bool {
   [@surge, @sway, @heave, @roll, @pitch, @yaw].any(offset => offset.abs() >= 0.0005)
 }
 
+// Rounds each axis to 0.001.
+pub fn Pose.rounded(self) -> Pose {
+  Pose {
+    surge: @surge.round_to(3),
+    sway: @sway.round_to(3),
+    heave: @heave.round_to(3),
+    roll: @roll.round_to(3),
+    pitch: @pitch.round_to(3),
+    yaw: @yaw.round_to(3),
+  }
+}
+
 // A pose with its sines and cosines worked out, so that all six joints can share them.
 pub type Placement { x_axis: Point, y_axis: Point, z_axis: Point, shift: Point }
 

@@ -3,6 +3,7 @@ import printf
 import unicode
 import ./cue { Cue }
 import ./findings { Finding }
+import ./handover
 import ./motion { places }
 import ./platform { Platform }
 import ./strain { Strain }
@@ -13,7 +14,8 @@ pub fn describe(platform: Platform, cue: Cue, verdict: Verdict) -> Text {
   name = printf.replace_control_chars(cue.name)
   ticks = "{cue.tick_count(platform.tick_hz)} ticks"
   worst = "  {describe_worst(platform, verdict.worst)}\n"
-  remarks = (jump_notes(cue) + unseen_warnings(platform, cue)).map(line => "  {line}\n").join("")
+  remarks =
+    (jump_notes(platform, cue) + unseen_warnings(platform, cue)).map(line => "  {line}\n").join("")
   if verdict.passes() { return "PASS {name}: {ticks}\n{remarks}{worst}" }
 
   var text = "FAIL {name}: {verdict.findings.size.with_noun("finding", "findings")} in {ticks}\n"
@@ -49,11 +51,15 @@ fn findings_table(platform: Platform, findings: [Finding]) -> Text {
 
 // A jump isn't among an effect's rows, so without these its findings would be hard to explain. In a
 // cue that passes, they're the only sign of a file that was cut short.
-fn jump_notes(cue: Cue) -> List<Text> {
+fn jump_notes(platform: Platform, cue: Cue) -> List<Text> {
   var notes = List<Text>()
-  for at, layer in cue.layers {
-    for (verb, keyframe) in [("begins", layer.effect.first()), ("ends", layer.effect.last())] {
-      if not keyframe.pose.is_off_neutral() { continue }
+  for at, jumps in handover.jumps(cue, platform.tick_hz) {
+    layer = cue.layers[at]
+    for (verb, keyframe, is_jump) in [
+      ("begins", layer.effect.first(), jumps.at_first),
+      ("ends", layer.effect.last(), jumps.at_last),
+    ] {
+      if not is_jump { continue }
       time = (layer.start + keyframe.time).to_fixed(3)
       notes.push("Note: {layer_name(cue, at)} {verb} away from neutral, so it jumps at {time} s.")
     }

@@ -2,6 +2,7 @@
 import vectors { vec3 }
 import ./cue { Cue, Layer, Percent }
 import ./fixtures { layer_of, upright_platform }
+import ./handover
 import ./platform { Platform }
 
 pub table Rate | tick_hz: F64 {
@@ -95,5 +96,5 @@ pub fn Scene.cue(self, rate: Rate) -> Cue {
     strength: script.strength,
   })
 
-  Cue { name: "generated", layers, strength: @strength }
+  Cue { name: "generated", layers: handover.mark(layers, rate.tick_hz), strength: @strength }
 }
