@@ -80,6 +80,17 @@ done
 
 expect_within "the table of 2,000 bumps" "$table_seconds" 0 --table Long
 
+# Nor does it matter how many effects hand over to each other, in any order.
+printf 'time_s,heave_mm\n0,0\n50,20\n' > up.csv
+printf 'time_s,heave_mm\n0,20\n0.01,20\n' > hold.csv
+printf 'time_s,heave_mm\n0,20\n50,0\n' > down.csv
+{
+  printf 'down.csv 250\nup.csv 0\n'
+  awk 'BEGIN { for (n = 0; n < 20000; n++) print "hold.csv", 50 + n * 777 % 20000 * 0.01 }'
+} | write_sheet
+expect_within "20,000 handovers" "$check_seconds" 0
+if grep -q Note: out; then echo "$name: expected no notes"; failures=$((failures + 1)); fi
+
 # Prints a long, slow effect, which swells to $1 mm at 240 s and has sunk to $2 mm by 260 s.
 swell() {
   hump "$1" 40 | awk -F, -v rest="$2" 'NR == 1 { print; print "0,0"; next }
