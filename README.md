@@ -91,6 +91,11 @@ These are proved, for every platform and cue that the check finishes:
   them at the ticks that weren't checked too.
 - The pose at a tick is the sum of the effects' poses, at the cue's strength, and the legs are measured
   from that pose.
+- In a cue as it's loaded, an effect adds nothing at a tick where one that it hands over to would
+  play, and at any other tick it adds all that it would alone. No tick falls between the two. This is
+  for cues of up to a trillion ticks. Whether two given effects make a handover is only tested.
+- Changing a strength doesn't change which effects give up a tick, so a suggestion was tried with the
+  handovers that the sheet has once it's written in.
 - Every failing tick of a leg and limit is in exactly one finding, consecutive ones are in the same
   finding, and no passing tick is in any.
 - A suggested strength passes at every tick, so the cue passes when it's checked again with it. No
@@ -109,11 +114,12 @@ nothing about movement between ticks. The rest is only tested:
 |-|-|
 | The arithmetic: when an effect plays, its pose between rows, scaling by a strength, and a leg's length, speed, acceleration and share of a limit | Against a separate slow model on generated platforms and cues, and by cases worked out by hand |
 | That a first or last row within a thousandth of a tick is played at that tick | On generated rows and rates, and by hand |
+| Whether two effects make a handover, and the notes about jumps | Against a separate model on generated effects, by cutting generated effects into files, and by hand |
 | The rounding to 0.001 | By cases worked out by hand |
 | A finding's peak, and the order of findings | Against the model, and by hand |
 | Which leg is the worst in a tie | By hand |
 | The warning of an effect that moves only between ticks | On generated effects, and by hand |
-| The time taken by a cue with thousands of effects, or with many strengths to try | Against a quiet cue of the same length |
+| The time taken by a cue with thousands of effects or handovers, or with many strengths to try | Against a quiet cue of the same length |
 | Reading the files, the report's text, `--table` and the exit codes | By running the whole program on generated files and comparing every line with the verdicts and readings, and by hand |
 | Refusing a mistake in a file | By hand, for each column of an effect and each limit, and for the other fields |
 

@@ -52,7 +52,7 @@ pub fn Layer.plays_in(self, first: Int, last: Int, tick_hz: Positive) -> Bool {
 }
 
 // An effect adds nothing before its first row, after its last, or at a tick that it hands over.
-fn Layer.pose_at(self, tick: Int, tick_hz: Positive) -> Pose {
+pub fn Layer.pose_at(self, tick: Int, tick_hz: Positive) -> Pose {
   if tick < @first_tick(tick_hz) or tick > @last_tick(tick_hz) { return pose.neutral }
   if @gives_way and tick == @last_tick(tick_hz) { return pose.neutral }
   scaled(@full_pose_at(tick, tick_hz), @strength)

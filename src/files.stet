@@ -57,6 +57,10 @@ pub fn LocatedSheet.load_cues(self, tick_hz: Positive) -> List<Cue> {
       and every at, entry in @sheet.cues { is_as_listed(result[at], entry) }
   }
 
+  claim if succeeds {
+    every cue in result { handover.are_marked(cue.layers, tick_hz) }
+  }
+
   var effects = Map<Text, Frozen<Effect>>()
   for name, path in @paths {
     effects[name] = Frozen.of(load(path, text => effect.parse(text)))
