@@ -75,6 +75,23 @@ test "a suggested strength passes when it's written in the sheet, and 1% more fa
   })
 }
 
+test "a strength that's suggested for one side of a handover passes when it's written in"
+    with scenarios {
+  (strength, exit_code, line) = each(
+    (100, 1, "Passes if only effect 2 (over.csv) is turned down to 95%."),
+    (96, 1, "Passes if only effect 2 (over.csv) is turned down to 95%."),
+    (95, 0, "Note: effect 2 (over.csv) begins away from neutral, so it jumps at 5.000 s."),
+  )
+
+  over = "\{\"file\": \"over.csv\", \"start_s\": 5, \"strength_percent\": {strength}}"
+  with_cues("\{\"name\": \"Hill\", \"effects\": [\{\"file\": \"up.csv\"}, {over}]}", () => {
+    write_file("show/up.csv", "time_s,heave_mm\n0,0\n5,50\n")
+    write_file("show/over.csv", "time_s,heave_mm\n0,50\n5,105\n15,0\n")
+    result = run_on_cues()
+    expect result.exit_code == exit_code and result.stdout.contains(line)
+  })
+}
+
 test "the report says when no strength helps" with scenarios {
   with_cues(bump, () => {
     write_file("show/bump.csv", "time_s,heave_mm\n0,0\n0.1,800\n0.2,0\n")
