@@ -2,20 +2,12 @@
 
 ## Open questions about the spec
 
-- **What does the simulator do between an effect's rows?** The checker moves each axis in a straight
-  line, so a sharp corner counts as a large acceleration. A simulator that draws curves between rows
-  needs its effects exported with one row for each tick.
-- **What does it do before an effect's first row and after its last?** The checker takes the effect
-  to add nothing there. One that begins or ends away from neutral makes the cabin jump, and the jump
-  is held to the limits. The other reading, that the last pose is held, would let that jump pass.
-- **Should a movement between ticks fail a cue?** It doesn't. There's a warning if the ticks see
-  nothing of an effect, but none if they see part of it, so a 900 mm spike between two ticks of a
-  gentle effect passes. The alternatives are to refuse such an effect, or to hold its rows to the
-  travel limits too.
-- **Which effect is turned down when several play together?** The checker suggests a strength for
-  the whole cue, and also one for each effect that can mend the cue by itself.
-- **Which leg is the worst?** The checker picks the one that uses the largest share of any of its
-  limits, and not the one that fails for longest.
+- **Should two effects be able to hand over to the same one?** They can, as the rule is worded, and so
+  can one to two. If two end at 100 mm and one begins there, the cabin drops from 200 mm to 100 mm. The
+  drop is held to the limits, but gets no note. The alternative is to pair effects one to one.
+- **Which row counts when two of an effect's rows are within a thousandth of a tick of one tick?** A
+  tick has one pose, so a first or last row that's away from neutral wins. With 900 mm on the tick and
+  a last row of 5 mm just after it, only the 5 mm is checked. The alternative is to refuse such a file.
 
 ## Rules that must always hold
 
@@ -39,7 +31,9 @@
 - A sheet that's reached through a link names its effects from the link's folder.
 - Effects are added one axis at a time, angles included. The cabin then turns by yaw, pitch and roll
   in that order, each about its own axes. Angles don't wrap, so 359 to 1 goes the long way around.
-- Only ticks are checked, so a movement that's wholly between two ticks isn't seen.
+- The cabin moves in a straight line between an effect's rows, so a sharp corner is a large
+  acceleration. An effect adds nothing outside its rows, so a jump there is held to the limits.
+- Only ticks are judged, so a movement that's wholly between two ticks isn't seen.
 - A first or last row that's on a tick and away from neutral gives the effect's pose at that tick,
   whatever other rows are near. If both are, the last one does. A row at neutral hides no other row.
 - A cue's report warns of each effect that moves, but is at neutral at every tick (to 0.001 mm or
@@ -51,8 +45,11 @@
 - Too short and too long are separate limits. Speed and acceleration are each one limit for both
   directions.
 - Findings are listed by first tick, then leg, then limit. Ticks count from 0, and legs from 1.
+- The worst leg is the one that uses the largest share of any of its limits.
 - A leg's share of its travel is how far it has gone from its neutral length, out of the room on that
   side. A tie for the worst leg goes to the earliest tick, and then to the lowest leg.
+- There's a suggestion for the whole cue, and one for each effect that can mend it alone. Each is one
+  strength, and not a range.
 - A cue's strength multiplies its effects' own. A suggestion replaces the strength in the sheet, has no
   safety margin, and says nothing about lower strengths, which can fail if effects cancel each other.
 - An effect that plays alone gets a suggestion of its own only if the whole cue has none, as can
