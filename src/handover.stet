@@ -20,7 +20,7 @@ fn any_at(layers: ByTick, tick: Int, is_wanted: fn(Layer) -> Bool) -> Bool {
   layers.get(tick) is some(found) and found.any(layer => is_wanted(layer))
 }
 
-// The later effect has the earlier one's last tick as its first.
+// This is a handover in which both effects would play the same tick.
 fn takes_last_tick(earlier: Layer, later: Layer, tick_hz: Positive) -> Bool {
   hands_over(earlier, later, tick_hz)
     and earlier.last_tick(tick_hz) == later.first_tick(tick_hz) <= later.last_tick(tick_hz)
@@ -52,6 +52,8 @@ pub fn mark(layers: [Layer], tick_hz: Positive) -> List<Layer> {
 
     tick = layer.last_tick(tick_hz)
     gives_way = any_at(by_first_tick, tick, later => takes_last_tick(layer, later, tick_hz))
+
+    // Looking in that one group finds just what looking at every layer would.
     prove if by_first_tick.get(tick) is some(group) {
       identical(group, layers.filter(later => later.first_tick(tick_hz) == tick))
     }
