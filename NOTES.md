@@ -2,26 +2,28 @@
 
 ## Open questions about the spec
 
-- **Should two effects be able to hand over to the same one?** They can, as the rule is worded, and so
-  can one to two. If two end at 100 mm and one begins there, the cabin drops from 200 mm to 100 mm. The
-  drop is held to the limits, but gets no note. The alternative is to pair effects one to one.
-- **Which row counts when two of an effect's rows are within a thousandth of a tick of one tick?** A
-  tick has one pose, so a first or last row that's away from neutral wins. With 900 mm on the tick and
-  a last row of 5 mm just after it, only the 5 mm is checked. The alternative is to refuse such a file.
+- **Should a start be printed with more than three decimals where a tick needs them?** It has three, as
+  every time in a report does. At 60 Hz, a start of 71 ticks reads as 1.183 s, which is a slightly
+  different cue if it's copied into the sheet. Above 1,000 Hz, two starts can read the same.
 
 ## Rules that must always hold
 
-1. A cue passes only if every leg is within its travel, speed and acceleration limits at every tick.
+1. A cue passes only if every leg is within its travel, speed and acceleration limits at every tick of
+   every timing.
 2. At a handover the pose is counted exactly once. Everywhere else, effects that play together are
    added before limits are tested.
 3. Consecutive failing ticks for one leg and limit form exactly one finding, and no finding covers a
    tick that passes.
-4. Any reduced strength that is suggested has been rerun, and passes at every tick when it's written
-   into the sheet.
-5. No leg comes closer to a limit, or goes further past one, than the leg that's called the worst.
+4. Any reduced strength that is suggested has been rerun, and passes at every tick of every timing when
+   it's written into the sheet.
+5. In no timing does a leg come closer to a limit, or go further past one, than the leg that's called
+   the worst.
 6. A mistake in a file is refused, and never read as "no movement" or "no limit".
 7. A first or last row within a thousandth of a tick of a tick is checked at that tick, unless it's
    handed over.
+8. A timing is judged just as if its starts were written in the sheet, handovers included.
+9. A start is in a "Can fail" line exactly when some timing with that start fails. Consecutive ones
+   make exactly one line.
 
 ## Other rules
 
@@ -34,8 +36,9 @@
 - The cabin moves in a straight line between an effect's rows, so a sharp corner is a large
   acceleration. An effect adds nothing outside its rows, so a jump there is held to the limits.
 - Only ticks are judged, so a movement that's wholly between two ticks isn't seen.
-- A first or last row that's on a tick and away from neutral gives the effect's pose at that tick,
-  whatever other rows are near. If both are, the last one does. A row at neutral hides no other row.
+- A first or last row that's on a tick and away from neutral gives the effect's pose at that tick. An
+  effect is refused if such a row, on a tick or not, is within two thousandths of a tick of the row next
+  to it. A row at neutral hides no other row, so it may be that close.
 - A cue's report warns of each effect that moves, but is at neutral at every tick (to 0.001 mm or
   degree, at full strength). The warning doesn't change the verdict or the exit code.
 - Speed is the change in length since the tick before, and acceleration is the change in speed since
@@ -48,6 +51,14 @@
 - The worst leg is the one that uses the largest share of any of its limits.
 - A leg's share of its travel is how far it has gone from its neutral length, out of the room on that
   side. A tie for the worst leg goes to the earliest tick, and then to the lowest leg.
+- A tie for the worst timing goes to the earliest start of the first window, then of the second, and so
+  on. Shares are compared before they're rounded for the report, and a timing that fails is always worse
+  than one that passes.
+- A `latest_start_s` that equals `start_s` is a window with one start, and gets a window's lines.
+- A sheet is refused for a `latest_start_s` that's at all before `start_s`, an effect with both that and
+  `moves_with`, a `moves_with` that isn't the number of an effect with a window, or a `null` in either.
+  It's refused too for a cue with over a million timings, or with a timing whose start couldn't be
+  written in a sheet, being beyond a billion seconds.
 - There's a suggestion for the whole cue, and one for each effect that can mend it alone. Each is one
   strength, and not a range.
 - A cue's strength multiplies its effects' own. A suggestion replaces the strength in the sheet, has no
