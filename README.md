@@ -70,7 +70,9 @@ The cabin moves in a straight line between rows, and an effect adds nothing outs
 
 An effect's first or last row counts as on a tick if it's within a thousandth of a tick of it. For
 that, a time needs five decimals at up to 200 Hz, six at up to 2,000 Hz, and one more for each
-further factor of ten. If `start_s` is rounded too, give both one more decimal.
+further factor of ten. If `start_s` is rounded too, give both one more decimal. An effect is refused
+if its first or last row is away from neutral and within two thousandths of a tick of the row next to
+it, since one could hide the other.
 
 An effect *hands over* to one in its cue that begins later, if its last row and the other's first are
 at the same moment and hold the same pose, away from neutral. The same moment is within a thousandth

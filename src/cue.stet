@@ -19,7 +19,7 @@ pub data Cue { name: Text, layers: List<Layer>, strength: Percent = 100 }
 
 // Times within a thousandth of a tick are the same moment. The little extra keeps floating-point
 // error from ruling out exactly a thousandth.
-const tick_tolerance = 1e-3 + 1e-8
+pub const tick_tolerance = 1e-3 + 1e-8
 
 // Takes two times in ticks.
 pub fn is_same_moment(a: F64, b: F64) -> Bool { a - tick_tolerance <= b <= a + tick_tolerance }

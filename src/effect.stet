@@ -1,6 +1,7 @@
 // An effect is a list of timed poses, which is read from a CSV file.
 import csv
-import ./input { Mistake, Seconds }
+import ./cue { tick_tolerance }
+import ./input { Mistake, Positive, Seconds }
 import ./pose { Pose }
 
 pub data Keyframe { time: Seconds, pose: Pose }
@@ -24,6 +25,21 @@ pub fn Effect.pose_at(self, time: F64) -> Pose {
   before = @keyframes[next - 1]
   after = @keyframes[next]
   before.pose + (after.pose - before.pose) * ((time - before.time) / (after.time - before.time))
+}
+
+// A first or last row that's away from neutral takes a tick that it's near. If the row next to it
+// could be on that tick too, that row would never be checked.
+pub fn Effect.check_ends(self, tick_hz: Positive) {
+  for (end, row, neighbor) in [
+    ("first", @first(), @keyframes[1]),
+    ("last", @last(), @keyframes[@keyframes.size - 2]),
+  ] {
+    ticks_apart = (row.time - neighbor.time).abs() * tick_hz
+    if row.pose.is_off_neutral() and ticks_apart <= 2.0 * tick_tolerance {
+      problem = "is away from neutral, and within two thousandths of a tick of the row next to it"
+      fail Mistake { message: "the {end} row {problem}" }
+    }
+  }
 }
 
 type Column = time_s | surge_mm | sway_mm | heave_mm | roll_deg | pitch_deg | yaw_deg

@@ -84,6 +84,33 @@ test "times start at 0 or later, and rise" {
   expect mistake_in("time_s,heave_mm\n{each("", "0,5")}") == "an effect needs at least two rows"
 }
 
+fn crowded_end(rows: Str, tick_hz: Positive) -> Text {
+  parse("time_s,roll_deg\n{rows}").check_ends(tick_hz) catch e { return e.message }
+  "no mistake"
+}
+
+test "an end row that's away from neutral has to be over two thousandths of a tick from the next" {
+  hz = each(0.5, 60.0, 1000.0)
+  (gap, is_close) = each((1e-6, true), (2e-3, true), (2.001e-3, false), (1.0, false))
+  (roll, is_away) = each(("0", false), ("0.00049", false), ("0.0005", true), ("-9", true))
+  tick = each(7.0, 7.5)
+  (end, rows) = each(
+    ("first", "{tick / hz},{roll}\n{(tick + gap) / hz},1\n{20.0 / hz},0"),
+    ("last", "0,0\n{(tick - gap) / hz},1\n{tick / hz},{roll}"),
+  )
+
+  expect crowded_end(rows, hz)
+    == if is_close and is_away {
+      "the {end} row is away from neutral, and within two thousandths of a tick of the row next to it"
+    } else {
+      "no mistake"
+    }
+}
+
+test "rows in the middle of an effect may be as close as they like" {
+  expect crowded_end("0,1\n1,9\n1.000001,2\n2,1", 50.0) == "no mistake"
+}
+
 test "a damaged file is read or refused, and never panics" (position: u8, byte: u8?) {
   var bytes = copy "time_s,heave_mm,roll_deg\n0,0,0\n0.5,\"12\",-1e1\n1,0,0\n".bytes
   at = Int(position) % bytes.size

@@ -247,3 +247,12 @@ test "only a handover at one strength goes without notes" with scenarios {
     expect run_command("platform.json cues.json") == CommandResult { stdout: expected }
   })
 }
+
+test "a last row that would hide a jolt is refused" with scenarios {
+  with_example(50, `{"name": "Hidden", "effects": [{"file": "hidden.csv"}]}`, () => {
+    write_file("hidden.csv", "time_s,heave_mm\n0,0\n0.98,0\n1,900\n1.00001,0.5\n")
+    result = run_command("platform.json cues.json")
+    expect result.exit_code == 2 and result.stdout == ""
+    expect result.stderr.contains("hidden.csv: the last row is away from neutral")
+  })
+}

@@ -62,9 +62,7 @@ pub fn LocatedSheet.load_cues(self, tick_hz: Positive) -> List<Cue> {
   }
 
   var effects = Map<Text, Frozen<Effect>>()
-  for name, path in @paths {
-    effects[name] = Frozen.of(load(path, text => effect.parse(text)))
-  }
+  for name, path in @paths { effects[name] = Frozen.of(load_effect(path, tick_hz)) }
 
   @sheet.cues.map(entry => {
     layers = entry.effects.map(each => Layer {
@@ -79,6 +77,14 @@ pub fn LocatedSheet.load_cues(self, tick_hz: Positive) -> List<Cue> {
       strength: entry.strength_percent,
       layers: handover.mark(layers, tick_hz),
     }
+  })
+}
+
+fn load_effect(path: Path, tick_hz: Positive) -> Effect {
+  load(path, text => {
+    parsed = effect.parse(text)
+    parsed.check_ends(tick_hz)
+    parsed
   })
 }
 
