@@ -12,10 +12,21 @@ pub data Layer {
   start: Seconds = 0.0,
   strength: Percent = 100,
   gives_way: Bool = false,  // Another effect plays its last tick instead. See handover.mark.
+  window: Size? = none,     // Which of the cue's windows delays it, whether its own or another's.
 }
 
-// The cue's strength applies on top of each layer's own.
-pub data Cue { name: Text, layers: List<Layer>, strength: Percent = 100 }
+// The layer that has the window may be delayed by any number of ticks below `start_count`.
+pub data Window { layer: Size, start_count: StartCount }
+pub type StartCount = Int where it >= 1
+
+// The cue's strength applies on top of each layer's own. A cue with windows plays at its earliest
+// starts here, and timings.timed gives it at the others.
+pub data Cue {
+  name: Text,
+  layers: List<Layer>,
+  strength: Percent = 100,
+  windows: List<Window> = [],
+}
 
 // Times within a thousandth of a tick are the same moment. The little extra keeps floating-point
 // error from ruling out exactly a thousandth.

@@ -1,6 +1,6 @@
 // Platforms and cues that the tests share.
 import vectors { vec3 }
-import ./cue { Cue, Layer }
+import ./cue { Cue, Layer, Window }
 import ./effect
 import ./handover
 import ./platform { Leg, Limits, Platform, per_leg }
@@ -49,6 +49,18 @@ pub fn heave_layer(heights: [Int]) -> Layer {
 // Returns the cue that a sheet of these effects gives on the upright platform.
 pub fn cue_of(layers: List<Layer>) -> Cue {
   Cue { name: "cue", layers: handover.mark(layers, 10.0) }
+}
+
+// Takes each layer with the number of starts in its window, or with 0 if it has none.
+pub fn with_windows(layers: [(Layer, Int)]) -> Cue {
+  var cue = cue_of(layers.map(each => each.0))
+  for at, each in layers {
+    if each.1 == 0 { continue }
+    cue.layers[at].window = cue.windows.size
+    cue.windows.push(Window { layer: at, start_count: each.1 })
+  }
+
+  cue
 }
 
 pub fn heave_cue(heights: [Int]) -> Cue { Cue { name: "cue", layers: [heave_layer(heights)] } }
