@@ -1,6 +1,6 @@
 // Platforms and cues for tests to generate.
 import vectors { vec3 }
-import ./cue { Cue, Layer, Percent }
+import ./cue { Cue, Layer, Percent, Window }
 import ./fixtures { layer_of, upright_platform }
 import ./handover
 import ./platform { Platform }
@@ -97,4 +97,36 @@ pub fn Scene.cue(self, rate: Rate) -> Cue {
   })
 
   Cue { name: "generated", layers: handover.mark(layers, rate.tick_hz), strength: @strength }
+}
+
+// A script's start is fixed, has this many more ticks to choose from, or follows another's.
+pub type Slack = Int where 0 <= it <= 3
+pub type Freedom = fixed | window(Slack) | follows(u8)
+pub data Plan { scene: Scene, freedoms: [Freedom; 3] }
+
+// Returns the scripts that have windows, each with its slack.
+pub fn Plan.windows(self) -> List<(Size, Int)> {
+  var windows = List<(Size, Int)>()
+  for at in 0..@scene.scripts.size {
+    if @freedoms[at] is :window(slack) { windows.push((at, slack)) }
+  }
+
+  windows
+}
+
+// Returns which of the windows delays a script.
+pub fn Plan.window_of(self, script: Int) -> Int? {
+  windows = @windows()
+  if @freedoms[script] is :follows(n) and not windows.is_empty() { return Int(n) % windows.size }
+  windows.find_where(window => window.0 == script)
+}
+
+pub fn Plan.cue(self, rate: Rate) -> Cue {
+  var cue = @scene.cue(rate)
+  cue.windows = @windows().map(((layer, slack)) => Window { layer, start_count: slack + 1 })
+  for at, edit layer in cue.layers {
+    if @window_of(at) is some(window) { layer.window = window }
+  }
+
+  cue
 }

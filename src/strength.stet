@@ -4,6 +4,8 @@ import ./limit
 import ./motion { Reading }
 import ./platform { Platform, leg_count }
 import ./player { Player }
+import ./survey
+import ./timings { timed }
 
 // One of the strengths that a cue sheet gives: the whole cue's, or that of one of its layers.
 pub type Dial = whole_cue | layer(Size)
@@ -22,6 +24,7 @@ pub fn Dial.turned_to(self, strength: Percent, take cue: Cue) -> Cue {
   claim if self is :whole_cue { identical(result, Cue { ..old cue, strength }) }
   claim if self is :layer(turned) {
     result.strength == (old cue).strength
+      and result.windows == (old cue).windows
       and result.layers.size == (old cue).layers.size
       and every at, layer in (old cue).layers {
         identical(result.layers[at], if at == turned { Layer { ..layer, strength } } else { layer })
@@ -78,12 +81,26 @@ fn failing_tick_in(platform: Platform, cue: Cue, start: Int, end: Int) -> Int? {
   none
 }
 
+pub fn timing_passes(platform: Platform, cue: Cue, timing: Int) -> Bool {
+  claim result
+    == every tick in 0..timed(cue, timing, platform.tick_hz).tick_count(platform.tick_hz) {
+      tick_passes(platform, timed(cue, timing, platform.tick_hz), tick)
+    }
+
+  next_failing_tick(platform, timed(cue, timing, platform.tick_hz), 0) is none
+}
+
 pub fn passes_at(platform: Platform, cue: Cue, dial: Dial, strength: Percent) -> Bool {
-  claim result == every tick in 0..dial.turned_to(strength, cue).tick_count(platform.tick_hz) {
-    tick_passes(platform, dial.turned_to(strength, cue), tick)
+  claim result == every timing in 0..timings.count(cue.windows) {
+    timing_passes(platform, dial.turned_to(strength, cue), timing)
   }
 
-  next_failing_tick(platform, dial.turned_to(strength, cue), 0) is none
+  turned = dial.turned_to(strength, copy cue)
+  for timing in 0..timings.count(cue.windows) {
+    if not timing_passes(platform, turned, timing) { return false }
+  }
+
+  true
 }
 
 // Returns the highest strength below the dial's setting that passes.
@@ -91,8 +108,16 @@ pub fn passes_at(platform: Platform, cue: Cue, dial: Dial, strength: Percent) ->
 // This tries each in turn, because a binary search would be wrong: a weaker cue can fail where a
 // stronger one passes, as when one effect cancels another. To keep that quick, each run starts at
 // the tick where the one before it failed, so all of them together only go around the cue a few
-// times.
-fn highest_passing(platform: Platform, cue: Cue, dial: Dial, worst_tick: Int) -> Percent? {
+// times. And the timings are only surveyed at a strength that mends the worst one found so far.
+fn highest_passing(
+  platform: Platform,
+  cue: Cue,
+  dial: Dial,
+  worst_tick: Int,
+  worst_timing: Int,
+) -> Percent? {
+  require 0 <= worst_timing < timings.count(cue.windows)
+
   claim if result is some(found) {
     found < dial.setting(cue) and passes_at(platform, cue, dial, found)
   }
@@ -101,10 +126,18 @@ fn highest_passing(platform: Platform, cue: Cue, dial: Dial, worst_tick: Int) ->
     not passes_at(platform, cue, dial, higher)
   }
 
-  var suspect = worst_tick
+  var tick = worst_tick, timing = worst_timing
   for strength in reverse 1..dial.setting(cue) {
     weaker = dial.turned_to(strength, copy cue)  // The copy shares its effects.
-    suspect = next_failing_tick(platform, weaker, suspect) else return strength
+    if next_failing_tick(platform, timed(weaker, timing, platform.tick_hz), tick) is some(failing) {
+      tick = failing
+      continue
+    }
+
+    if weaker.windows.is_empty() { return strength }
+    surveyed = survey.run(platform, weaker)
+    if surveyed.failed == 0 { return strength }
+    timing = surveyed.worst_timing
   }
 
   none
@@ -112,7 +145,7 @@ fn highest_passing(platform: Platform, cue: Cue, dial: Dial, worst_tick: Int) ->
 
 // No strength of an effect can mend a tick whose readings that effect has no part in.
 fn fails_without(platform: Platform, cue: Cue, at: Size, tick: Int) -> Bool {
-  require at < cue.layers.size
+  require at < cue.layers.size, cue.windows.is_empty()
 
   claim if result {
     every strength: Percent { not passes_at(platform, cue, :layer(at), strength) }
@@ -136,8 +169,15 @@ spec fn has_dial(suggestions: [Suggestion], dial: Dial) -> Bool {
   any each in suggestions { each.dial == dial }
 }
 
-// Each suggestion mends the cue by itself. The worst tick only makes the search quicker.
-pub fn suggest(platform: Platform, cue: Cue, worst_tick: Int) -> List<Suggestion> {
+// Each suggestion mends the cue by itself. The worst tick and timing only make the search quicker.
+pub fn suggest(
+  platform: Platform,
+  cue: Cue,
+  worst_tick: Int,
+  worst_timing: Int = 0,
+) -> List<Suggestion> {
+  require 0 <= worst_timing < timings.count(cue.windows)
+
   claim every each in result {
     each.strength < each.dial.setting(cue) and passes_at(platform, cue, each.dial, each.strength)
   }
@@ -163,16 +203,17 @@ pub fn suggest(platform: Platform, cue: Cue, worst_tick: Int) -> List<Suggestion
   }
 
   var suggestions = List<Suggestion>()
-  if highest_passing(platform, cue, :whole_cue, worst_tick) is some(strength) {
+  if highest_passing(platform, cue, :whole_cue, worst_tick, worst_timing) is some(strength) {
     suggestions.push(Suggestion { dial: :whole_cue, strength })
 
     // Turning down a lone effect would be the same advice again.
     if cue.layers.size == 1 { return suggestions }
   }
 
+  worst_case = timed(cue, worst_timing, platform.tick_hz)
   for at in 0..cue.layers.size {
-    if fails_without(platform, cue, at, worst_tick) { continue }
-    if highest_passing(platform, cue, :layer(at), worst_tick) is some(strength) {
+    if fails_without(platform, worst_case, at, worst_tick) { continue }
+    if highest_passing(platform, cue, :layer(at), worst_tick, worst_timing) is some(strength) {
       suggestions.push(Suggestion { dial: :layer(at), strength })
     }
   }

@@ -1,4 +1,4 @@
-import ./fixtures { heave_cue, heave_layer, layer_of, upright_platform }
+import ./fixtures { heave_cue, heave_layer, layer_of, upright_platform, with_windows }
 
 fn swell(height: Int) -> Layer { layer_of("time_s,heave_mm\n0,0\n4,{height}\n8,0") }
 
@@ -56,4 +56,12 @@ test "a fault before the worst tick is mended too" {
   late = Layer { ..swell(200), start: 10.0 }
   cue = Cue { name: "two peaks", layers: [swell(110), late] }
   expect suggest(upright_platform(), cue, 140) == [Suggestion { dial: :whole_cue, strength: 50 }]
+}
+
+test "a suggestion mends every timing, and not just the worst one" {
+  // The last effect is worst over the first swell, and turning that one down leaves it failing over
+  // the second.
+  second = Layer { ..swell(55), start: 8.0 }
+  cue = with_windows([(swell(60), 0), (second, 0), (swell(50), 81)])
+  expect suggestions(cue) == [(:whole_cue, 90), (:layer(2), 80)]
 }

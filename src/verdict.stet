@@ -6,22 +6,43 @@ import ./motion
 import ./platform { LegIndex, Platform }
 import ./strain { Strain }
 import ./strength { Suggestion }
+import ./survey { Survey }
+import ./timings { timed }
 
-pub data Verdict { findings: List<Finding>, worst: Strain?, suggestions: List<Suggestion> }
+pub data Verdict {
+  survey: Survey?,  // A cue with no window has none.
+  shown: Cue,       // This is the worst timing, which the findings and the worst leg are about.
+  findings: List<Finding>,
+  worst: Strain?,
+  suggestions: List<Suggestion>,
+}
 
 pub fn Verdict.passes(self) -> Bool { @findings.is_empty() }
 
 pub fn check(platform: Platform, cue: Cue) -> Verdict {
-  claim identical(result.findings, findings.find(platform, cue))
-  claim identical(result.worst, strain.find_worst(platform, cue))
+  spec hz = platform.tick_hz
+  claim identical(result.shown, timed(cue, result.survey?.worst_timing else 0, hz))
+  claim if cue.windows.is_empty() {
+    result.survey is none and identical(result.shown, cue)
+  } else {
+    result.survey == survey.run(platform, cue)
+  }
+
+  claim identical(result.findings, findings.find(platform, result.shown))
+  claim identical(result.worst, strain.find_worst(platform, result.shown))
   claim result.passes()
     or (result.worst is some(worst_strain)
-      and result.suggestions == strength.suggest(platform, cue, worst_strain.tick))
+      and result.suggestions
+        == strength.suggest(platform, cue, worst_strain.tick, result.survey?.worst_timing else 0))
 
-  // A cue passes exactly when every leg is within all of its limits at every tick.
-  claim result.passes() == every tick in 0..cue.tick_count(platform.tick_hz) {
-    every leg: LegIndex {
-      every limit: Limit { not findings.is_failing(platform, cue, leg, limit, tick) }
+  // A cue passes exactly when every leg is within all of its limits at every tick of every timing.
+  claim result.passes() == every timing in 0..timings.count(cue.windows) {
+    every tick in 0..timed(cue, timing, hz).tick_count(hz) {
+      every leg: LegIndex {
+        every limit: Limit {
+          not findings.is_failing(platform, timed(cue, timing, hz), leg, limit, tick)
+        }
+      }
     }
   }
 
@@ -29,37 +50,46 @@ pub fn check(platform: Platform, cue: Cue) -> Verdict {
     strength.passes_at(platform, cue, each.dial, each.strength)
   }
 
-  found = findings.find(platform, cue)
+  surveyed: Survey? = if cue.windows.is_empty() { none } else { survey.run(platform, cue) }
+  worst_timing = surveyed?.worst_timing else 0
+  shown = timed(cue, worst_timing, platform.tick_hz)
+
+  found = findings.find(platform, shown)
   prove if found.first() is some(first) {
-    findings.is_failing(platform, cue, first.leg, first.limit, first.first_tick)
+    findings.is_failing(platform, shown, first.leg, first.limit, first.first_tick)
   }
 
-  worst = strain.find_worst(platform, cue)
-  if found.is_empty() { return Verdict { findings: found, worst, suggestions: [] } }
+  worst = strain.find_worst(platform, shown)
+  var suggestions = List<Suggestion>()
+  if not found.is_empty() {
+    worst_tick = worst?.tick else panic("a leg that breaks a limit has left neutral")
+    suggestions = strength.suggest(platform, cue, worst_tick, worst_timing)
+  }
 
-  worst_tick = worst?.tick else panic("a leg that breaks a limit has left neutral")
-  Verdict { findings: found, worst, suggestions: strength.suggest(platform, cue, worst_tick) }
+  Verdict { survey: surveyed, shown, findings: found, worst, suggestions }
 }
 
-// A cue that passes never takes a leg past a limit, even at the ticks that weren't checked.
-pub proof fn a_pass_is_safe(platform: Platform, cue: Cue, leg: LegIndex, tick: Int) {
-  require motion.has_room_to_move(platform)
+// A cue that passes never takes a leg past a limit in any timing, even at the ticks that weren't
+// checked.
+pub proof fn a_pass_is_safe(platform: Platform, cue: Cue, timing: Int, leg: LegIndex, tick: Int) {
+  require motion.has_room_to_move(platform), 0 <= timing < timings.count(cue.windows)
   require Int.min_value() + 2 <= tick <= Int.max_value()
 
+  spec played = timed(cue, timing, platform.tick_hz)
   claim if check(platform, cue) returns verdict and verdict.passes() {
-    if motion.readings_at(platform, cue, tick) returns readings {
+    if motion.readings_at(platform, played, tick) returns readings {
       is_within(readings[leg], platform.legs[leg].limits)
     }
   }
 
-  if tick < 0 or tick >= cue.tick_count(platform.tick_hz) {
-    motion.is_at_rest_outside(platform, cue, tick, leg)
+  if tick < 0 or tick >= played.tick_count(platform.tick_hz) {
+    motion.is_at_rest_outside(platform, played, tick, leg)
   } else if check(platform, cue) returns verdict and verdict.passes() {
     // Inside the cue, each of the four limits was checked.
-    prove not findings.is_failing(platform, cue, leg, :min_length, tick)
-      and not findings.is_failing(platform, cue, leg, :max_length, tick)
-      and not findings.is_failing(platform, cue, leg, :speed, tick)
-      and not findings.is_failing(platform, cue, leg, :acceleration, tick)
+    prove not findings.is_failing(platform, played, leg, :min_length, tick)
+      and not findings.is_failing(platform, played, leg, :max_length, tick)
+      and not findings.is_failing(platform, played, leg, :speed, tick)
+      and not findings.is_failing(platform, played, leg, :acceleration, tick)
   }
 }
 
@@ -74,14 +104,12 @@ pub proof fn a_suggestion_passes_when_taken(platform: Platform, cue: Cue, taken:
     // agree.
     turned = taken.dial.turned_to(taken.strength, cue)
     prove strength.passes_at(platform, cue, taken.dial, taken.strength)
-    prove every tick in 0..turned.tick_count(platform.tick_hz) {
-      strength.tick_passes(platform, turned, tick)
-    }
 
     // So the check's first finding, if it had one, would be at a tick that passes.
     if check(platform, turned) returns rerun and rerun.findings.first() is some(first) {
-      prove findings.is_failing(platform, turned, first.leg, first.limit, first.first_tick)
-      prove not strength.tick_passes(platform, turned, first.first_tick)
+      prove strength.timing_passes(platform, turned, rerun.survey?.worst_timing else 0)
+      prove findings.is_failing(platform, rerun.shown, first.leg, first.limit, first.first_tick)
+      prove not strength.tick_passes(platform, rerun.shown, first.first_tick)
     }
   }
 }
