@@ -1,27 +1,32 @@
 // Puts a verdict into words.
 import printf
 import unicode
-import ./cue { Cue }
+import ./cue { Cue, Window }
 import ./findings { Finding }
 import ./handover
 import ./motion { places }
 import ./platform { Platform }
 import ./strain { Strain }
 import ./strength { Suggestion }
+import ./survey { Survey }
+import ./timings
 import ./verdict { Verdict }
 
 pub fn describe(platform: Platform, cue: Cue, verdict: Verdict) -> Text {
   name = printf.replace_control_chars(cue.name)
-  ticks = "{cue.tick_count(platform.tick_hz)} ticks"
+  shown = verdict.shown
+  ticks = "{shown.tick_count(platform.tick_hz)} ticks"
+  timing = indented(timing_lines(cue, verdict))
   worst = "  {describe_worst(platform, verdict.worst)}\n"
-  remarks =
-    (jump_notes(platform, cue) + unseen_warnings(platform, cue)).map(line => "  {line}\n").join("")
-  if verdict.passes() { return "PASS {name}: {ticks}\n{remarks}{worst}" }
+  remarks = indented(jump_notes(platform, shown) + unseen_warnings(platform, shown))
+  if verdict.passes() { return "PASS {name}: {ticks}\n{timing}{remarks}{worst}" }
 
   var text = "FAIL {name}: {verdict.findings.size.with_noun("finding", "findings")} in {ticks}\n"
+  text.add(timing)
   for line in findings_table(platform, verdict.findings).lines() { text.add("  {line}\n") }
   text.add(remarks)
   text.add(worst)
+  if verdict.survey is some(survey) { text.add(indented(failing_starts(platform, cue, survey))) }
   for suggestion in verdict.suggestions { text.add("  {describe_suggestion(cue, suggestion)}\n") }
   if verdict.suggestions.is_empty() { text.add("  No lower strength passes, down to 1%.\n") }
   text
@@ -29,6 +34,36 @@ pub fn describe(platform: Platform, cue: Cue, verdict: Verdict) -> Text {
 
 pub fn summary(passed: Int, total: Int) -> Text {
   "{passed} of {total.with_noun("cue", "cues")} passed.\n"
+}
+
+fn indented(lines: [Text]) -> Text { lines.map(line => "  {line}\n").join("") }
+
+fn timing_lines(cue: Cue, verdict: Verdict) -> List<Text> {
+  survey = verdict.survey else return []
+  var lines: List<Text> = ["Timings: {survey.checked} checked, {survey.failed} failed."]
+  for window in cue.windows {
+    start = verdict.shown.layers[window.layer].start.to_fixed(3)
+    lines.push("Worst timing: {layer_name(cue, window.layer)} starts at {start} s.")
+  }
+
+  lines
+}
+
+fn failing_starts(platform: Platform, cue: Cue, survey: Survey) -> List<Text> {
+  var lines = List<Text>()
+  for at, window in cue.windows {
+    for span in survey.failing_starts[at] {
+      first = start_time(platform, cue, window, span.first)
+      last = start_time(platform, cue, window, span.last)
+      lines.push("Can fail if {layer_name(cue, window.layer)} starts at {first}-{last} s.")
+    }
+  }
+
+  lines
+}
+
+fn start_time(platform: Platform, cue: Cue, window: Window, delay: Int) -> Text {
+  timings.delayed_start(cue.layers[window.layer], delay, platform.tick_hz).to_fixed(3)
 }
 
 fn findings_table(platform: Platform, findings: [Finding]) -> Text {

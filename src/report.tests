@@ -1,6 +1,6 @@
 // Each expected report here was worked out by hand, or in whole numbers.
 import ./cue { Layer, Percent }
-import ./fixtures { heave_cue, heave_layer, layer_of, upright_platform }
+import ./fixtures { heave_cue, heave_layer, layer_of, upright_platform, with_windows }
 import ./platform { Limits }
 import ./verdict
 
@@ -92,6 +92,51 @@ test "a pass has its notes first, and then its warnings" {
 test "an effect's name can't send codes to the terminal" {
   expect notes_on([Layer { ..heave_layer([200, 0]), name: "\u{1b}[2J" }])
     == ["Note: effect 1 (\u{fffd}[2J) begins away from neutral, so it jumps at 0.000 s."]
+}
+
+test "a failing cue with windows has its timings first, and its failing starts after the worst leg" {
+  var platform = upright_platform()
+  for edit leg in platform.legs { leg.limits.max_acceleration = 9000.0 }
+  platform.legs[2].limits.max_length = 1010.0
+
+  // Only a step and a bump on the same tick fail. The last effect moves with the first.
+  step = heave_layer([6, 6])
+  still = Layer { ..heave_layer([0, 0]), start: 1.0 }
+  var cue = with_windows([
+    (Layer { ..step, start: 0.1 }, 4),
+    (Layer { ..heave_layer([0, 6, 0]), start: 0.3 }, 2),
+    (still, 0),
+  ])
+  cue.layers[2].window = 0
+  expect report_on(platform, cue) == """
+    FAIL cue: 1 finding in 16 ticks
+      Timings: 8 checked, 3 failed.
+      Worst timing: effect 1 (effect) starts at 0.300 s.
+      Worst timing: effect 2 (effect) starts at 0.300 s.
+      ticks  seconds      leg  fault         peak  limit    peak at
+      4-4    0.400-0.400    3  too long  1012.000  1010 mm  0.400 s
+      Note: effect 1 (effect) begins away from neutral, so it jumps at 0.300 s.
+      Note: effect 1 (effect) ends away from neutral, so it jumps at 0.400 s.
+      Worst leg: 3, at 120.0% of its outward travel (1012.000 mm at 0.400 s).
+      Can fail if effect 1 (effect) starts at 0.300-0.400 s.
+      Can fail if effect 2 (effect) starts at 0.300-0.400 s.
+      Passes if the whole cue is turned down to 83%.
+      Passes if only effect 1 (effect) is turned down to 66%.
+      Passes if only effect 2 (effect) is turned down to 66%.
+
+    """
+}
+
+test "a passing cue with a window has its counts in plain digits, ahead of any warning" {
+  unseen = layer_of("time_s,heave_mm\n0.02,0\n0.05,9\n0.08,0")
+  expect report_on(upright_platform(), with_windows([(unseen, 1000)])) == """
+    PASS cue: 3 ticks
+      Timings: 1000 checked, 0 failed.
+      Worst timing: effect 1 (effect) starts at 0.000 s.
+      Warning: effect 1 (effect) moves only between ticks, so it wasn't checked. Is tick_hz right?
+      No leg moves.
+
+    """
 }
 
 // Rows are a third of a tick apart, so whole numbers say which of them fall on ticks.
