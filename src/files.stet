@@ -14,7 +14,7 @@ import ./sheet { CueEntry, Sheet }
 pub data BadInput { message: Text }
 
 // A sheet, with the path of each effect that it names.
-pub type LocatedSheet { sheet: Sheet, paths: Map<Text, Path> }
+pub type LocatedSheet { name: Text, sheet: Sheet, paths: Map<Text, Path> }
 
 pub fn load_platform(path: Path) -> Platform { load(path, text => platform_file.parse(text)) }
 
@@ -31,7 +31,7 @@ pub fn load_sheet(file: Setting) -> LocatedSheet {
     }
   }
 
-  LocatedSheet { sheet: parsed, paths }
+  LocatedSheet { name: "{file}", sheet: parsed, paths }
 }
 
 fn path_beside(file: Setting, name: Str) -> Path? {
@@ -65,17 +65,23 @@ pub fn LocatedSheet.load_cues(self, tick_hz: Positive) -> List<Cue> {
   for name, path in @paths { effects[name] = Frozen.of(load_effect(path, tick_hz)) }
 
   @sheet.cues.map(entry => {
-    layers = entry.effects.map(each => Layer {
-      name: each.file,
-      effect: effects.get(each.file) else panic("there's a path for each effect"),
-      start: each.start_s,
-      strength: each.strength_percent,
+    windows = entry.windows(tick_hz) catch e { fail BadInput { message: "{@name}: {e.message}" } }
+    layers = List.filled_by(entry.effects.size, at => {
+      each = entry.effects[at]
+      Layer {
+        name: each.file,
+        effect: effects.get(each.file) else panic("there's a path for each effect"),
+        start: each.start_s,
+        strength: each.strength_percent,
+        window: entry.window_of(at, windows),
+      }
     })
 
     Cue {
       name: entry.name,
       strength: entry.strength_percent,
       layers: handover.mark(layers, tick_hz),
+      windows,
     }
   })
 }

@@ -7,6 +7,7 @@ import ./cue { Cue }
 import ./files { BadInput }
 import ./platform { Platform }
 import ./report
+import ./survey
 import ./tick_table
 import ./verdict
 
@@ -67,7 +68,8 @@ fn run(options: Options) -> Exit {
 
   cue = cues.first_where(each => each.name == name)
     else fail BadInput { message: "{options.sheet.text()}: no cue is named \"{name}\"" }
-  io.with_stdout(add => tick_table.write(platform, cue, add))
+  shown = survey.worst_case(platform, cue)
+  io.with_stdout(add => tick_table.write(platform, shown, add))
   :passed
 }
 

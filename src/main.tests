@@ -186,6 +186,26 @@ test "a sheet gives starts and strengths, and names files from its own folder" w
   })
 }
 
+test "a window in the sheet is checked, and the table has its worst timing" with scenarios {
+  late = `{"file": "bump.csv", "start_s": 0.3}`
+  free = `{"file": "bump.csv", "latest_start_s": 0.5}`
+  cues = """
+    \{"name": "Free", "effects": [{late}, {free}]}, \{"name": "Met", "effects": [{late}, {late}]}
+    """
+  with_cues(cues, () => {
+    expect run_on_cues().stdout.contains("Can fail if effect 2 (bump.csv) starts at 0.300-0.300 s.")
+    expect run_on_cues("--table Free") == run_on_cues("--table Met")
+  })
+}
+
+test "a cue with too many timings is refused before any cue is reported" with scenarios {
+  endless = `{"name": "Endless", "effects": [{"file": "bump.csv", "latest_start_s": 1e9}]}`
+  with_cues("{bump}, {endless}", () => {
+    expect run_on_cues(each("", "--table Bump"))
+      == refusal(`show/cues.json: the cue "Endless" has more than a million timings`)
+  })
+}
+
 test "a file that's missing or wrong is named" with scenarios {
   with_cues(bump, () => {
     expect run_command("none.json show/cues.json") == refusal("none.json: no such file or folder")

@@ -63,7 +63,7 @@ fn failing_starts(platform: Platform, cue: Cue, survey: Survey) -> List<Text> {
 }
 
 fn start_time(platform: Platform, cue: Cue, window: Window, delay: Int) -> Text {
-  timings.delayed_start(cue.layers[window.layer], delay, platform.tick_hz).to_fixed(3)
+  timings.delayed_start(cue.layers[window.layer].start, delay, platform.tick_hz).to_fixed(3)
 }
 
 fn findings_table(platform: Platform, findings: [Finding]) -> Text {

@@ -1,11 +1,22 @@
 // Reads the cue sheet, which is the JSON file that says which effects play together.
 import json { Json }
-import ./cue { Percent }
-import ./input { Mistake, Seconds }
+import ./cue { Percent, Window, tick_tolerance }
+import ./input { Mistake, Positive, Seconds }
+import ./timings
 
 pub data Sheet is Json { cues: CueEntries }
 pub data CueEntry is Json { name: Name, effects: EffectEntries, strength_percent: Percent = 100 }
-pub data EffectEntry is Json { file: Name, start_s: Seconds = 0.0, strength_percent: Percent = 100 }
+
+pub data EffectEntry {
+  file: Name,
+  start_s: Seconds = 0.0,
+  strength_percent: Percent = 100,
+  latest_start_s: Seconds? = none,
+  moves_with: Int? = none,  // This counts from 1.
+}
+
+// A null could be meant as "at any time", so it mustn't be read as "no window".
+pub EffectEntry is Json { null_is_none = false }
 
 pub type Name = Text where not it.is_blank(), "can't be blank"
 pub type CueEntries = List<CueEntry> where not it.is_empty(), "must list a cue"
@@ -15,13 +26,73 @@ pub fn parse(source: [u8]) -> Sheet {
   sheet = input.decode_json<Sheet>(source)
 
   var names = Set<Text>()
-  for cue in sheet.cues {
+  for cue_index, cue in sheet.cues {
     if names.has(cue.name) {
       fail Mistake { message: "two cues are named \"{cue.name}\"" }
     }
 
     names.add(cue.name)
+    for at, entry in cue.effects {
+      (field, reason) = window_mistake(entry, cue.effects) else continue
+      fail Mistake { message: "\"cues[{cue_index}].effects[{at}].{field}\": {reason}" }
+    }
   }
 
   sheet
+}
+
+// Returns the field that's wrong, and why.
+fn window_mistake(entry: EffectEntry, effects: [EffectEntry]) -> (Text, Text)? {
+  if entry.latest_start_s is some(latest) {
+    if latest < entry.start_s { return ("latest_start_s", "can't be before start_s") }
+    if entry.moves_with is not none { return ("moves_with", "can't be given with latest_start_s") }
+  }
+
+  number = try entry.moves_with
+  if 1 <= number <= effects.size and effects[number - 1].latest_start_s is not none { return none }
+  ("moves_with", "must be the number, from 1, of an effect in this cue that has a window")
+}
+
+// This limit comes from the spec.
+const max_timings = 1_000_000
+
+// Returns the cue's windows, in the sheet's order.
+pub fn CueEntry.windows(self, tick_hz: Positive) -> List<Window> {
+  var windows = List<Window>(), timing_count = 1
+  for at, entry in @effects {
+    latest = entry.latest_start_s else continue
+    slack = ((latest - entry.start_s) * tick_hz + tick_tolerance).floor().to_int(0, max_timings)
+      else fail @too_many_timings()
+    timing_count *= slack + 1
+    if timing_count > max_timings { fail @too_many_timings() }
+    windows.push(Window { layer: at, start_count: slack + 1 })
+  }
+
+  @check_last_starts(windows, tick_hz)
+  windows
+}
+
+fn CueEntry.too_many_timings(self) -> Mistake {
+  Mistake { message: "the cue \"{@name}\" has more than a million timings" }
+}
+
+// Each timing has to be one that could be written in a sheet.
+fn CueEntry.check_last_starts(self, windows: [Window], tick_hz: Positive) {
+  for at, entry in @effects {
+    window = windows[@window_of(at, windows) else continue]
+    if input.is_in_range(timings.delayed_start(entry.start_s, window.start_count - 1, tick_hz)) {
+      continue
+    }
+
+    field = if entry.moves_with is none { "latest_start_s" } else { "moves_with" }
+    problem = "{field} lets effect {at + 1} start after a billion seconds"
+    fail Mistake { message: "in the cue \"{@name}\", {problem}" }
+  }
+}
+
+// Returns which of the cue's windows delays an effect.
+pub fn CueEntry.window_of(self, at: Size, windows: [Window]) -> Size? {
+  owner = if @effects[at].moves_with is some(number) { number - 1 } else { at }
+  if @effects[owner].latest_start_s is none { return none }
+  windows.find_where(window => window.layer == owner) else panic("each window is listed")
 }

@@ -24,6 +24,12 @@ pub fn run(platform: Platform, cue: Cue) -> Survey {
   }
 }
 
+// Returns the cue at its worst timing.
+pub fn worst_case(platform: Platform, cue: Cue) -> Cue {
+  if cue.windows.is_empty() { return cue }
+  timings.timed(cue, run(platform, cue).worst_timing, platform.tick_hz)
+}
+
 // A tie goes to the first timing. A leg that's barely past a limit can have a share of exactly 1,
 // so the shares alone could put a timing that passes ahead of one that fails.
 fn find_worst(grades: [Grade]) -> Int {

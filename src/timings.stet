@@ -21,13 +21,13 @@ pub fn delays(windows: [Window], timing: Int) -> List<Int> {
   ticks
 }
 
-pub fn delayed_start(layer: Layer, ticks: Int, tick_hz: Positive) -> F64 {
-  layer.start + F64(ticks) / tick_hz
+pub fn delayed_start(start: Seconds, ticks: Int, tick_hz: Positive) -> F64 {
+  start + F64(ticks) / tick_hz
 }
 
 fn delayed(layer: Layer, ticks: [Int], tick_hz: Positive) -> Layer {
   window = layer.window else return layer
-  start = Seconds.of(delayed_start(layer, ticks[window], tick_hz))
+  start = Seconds.of(delayed_start(layer.start, ticks[window], tick_hz))
     else panic("a sheet is refused if a start can be out of range")
   Layer { ..layer, start, window: none }
 }

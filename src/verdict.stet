@@ -21,6 +21,7 @@ pub fn Verdict.passes(self) -> Bool { @findings.is_empty() }
 
 pub fn check(platform: Platform, cue: Cue) -> Verdict {
   spec hz = platform.tick_hz
+  claim identical(result.shown, survey.worst_case(platform, cue))
   claim identical(result.shown, timed(cue, result.survey?.worst_timing else 0, hz))
   claim if cue.windows.is_empty() {
     result.survey is none and identical(result.shown, cue)
