@@ -69,7 +69,7 @@ pub fn find_worst(platform: Platform, cue: Cue) -> Strain? {
 }
 
 // Returns the largest strain at one tick, if its share is over the threshold.
-fn find_over(
+pub fn find_over(
   threshold: F64,
   platform: Platform,
   neutral_lengths: Lengths,

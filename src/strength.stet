@@ -47,7 +47,7 @@ pub fn tick_passes(platform: Platform, cue: Cue, tick: Int) -> Bool {
   are_within(platform, motion.readings_at(platform, cue, tick))
 }
 
-fn are_within(platform: Platform, readings: [Reading; leg_count]) -> Bool {
+pub fn are_within(platform: Platform, readings: [Reading; leg_count]) -> Bool {
   claim result
     == every leg in 0..leg_count { limit.is_within(readings[leg], platform.legs[leg].limits) }
 
