@@ -94,7 +94,7 @@ pub fn Layer.moves_only_between_ticks(self, tick_hz: Positive) -> Bool {
 
 fn scaled(pose: Pose, strength: Percent) -> Pose { pose * (F64(strength) / 100.0) }
 
-spec fn sum_of(poses: [Pose]) -> Pose {
+pub spec fn sum_of(poses: [Pose]) -> Pose {
   last = poses.last() else return pose.neutral
   sum_of(poses[..poses.size - 1]) + last
 }
@@ -165,7 +165,7 @@ proof fn silent_layers_add_nothing(
 }
 
 // Adding 0 would change a -0, but a sum that starts from 0 never is one.
-proof fn neutral_leaves_a_sum(poses: [Pose]) {
+pub proof fn neutral_leaves_a_sum(poses: [Pose]) {
   claim identical(sum_of(poses) + pose.neutral, sum_of(poses))
 
   if poses.size > 0 {

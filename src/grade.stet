@@ -2,61 +2,195 @@
 //
 // Most of a long cue is the same in every timing. So the effects that stay put are measured once,
 // as a backdrop, and a timing only measures the ticks that its other effects touch.
-import ./cue { Cue }
-import ./handover
+import ./cue { Cue, Layer, neutral_leaves_a_sum, sum_of }
+import ./handover { takes_last_tick }
 import ./input { Positive }
 import ./motion { Reading }
 import ./platform { Lengths, Platform, leg_count }
+import ./pose { Pose }
 import ./player { Player }
-import ./strain
-import ./strength
+import ./strain { Share }
+import ./strength { tick_passes }
 import ./timings
 
 // The share is the worst leg's, or 0 if no leg moves.
-pub data Grade { fails: Bool, share: F64 }
+pub data Grade { fails: Bool, share: Share }
 
-data Peak { tick: Int, share: F64 }
+data Peak { tick: Int, share: Share }
 
 // This covers the ticks below `tick_count`. The peaks have the largest share first, and leave out
 // the ticks at which no leg moves.
-type Backdrop { tick_count: Int, failing_ticks: List<Int>, peaks: List<Peak> }
+type Backdrop { cue: Cue, tick_count: Int, failing_ticks: List<Int>, peaks: List<Peak> }
+  claim every later in 0..@peaks.size {
+    every earlier in 0..later { @peaks[earlier].share >= @peaks[later].share }
+  }
+
+spec fn Backdrop.is_measured(self, platform: Platform) -> Bool {
+  fixed = @cue
+  (every tick in @failing_ticks {
+    0 <= tick < @tick_count and not tick_passes(platform, fixed, tick)
+  })
+    and (every tick in 0..@tick_count {
+      tick_passes(platform, fixed, tick) or @failing_ticks.has(tick)
+    })
+    and (every peak in @peaks {
+      0 <= peak.tick < @tick_count
+        and peak.share == strain.largest_share_at(platform, fixed, peak.tick)
+    })
+    and (every tick in 0..@tick_count {
+      strain.largest_share_at(platform, fixed, tick) == 0.0
+        or any peak in @peaks { peak.tick == tick }
+    })
+}
 
 pub fn each_timing(platform: Platform, cue: Cue) -> List<Grade> {
+  proved require not cue.windows.is_empty() or handover.are_marked(cue.layers, platform.tick_hz)
+
+  // Each timing has the grade that going through all of its ticks would give.
+  claim result.size == timings.count(cue.windows)
+  claim every timing, each in result {
+    each.fails == not strength.timing_passes(platform, cue, timing)
+      and each.share == worst_share(platform, cue, timing)
+  }
+
   count = timings.count(cue.windows)
   longest = timings.timed(cue, count - 1, platform.tick_hz).tick_count(platform.tick_hz)
   backdrop = measure_backdrop(platform, without_moving(cue, platform.tick_hz), longest)
   List.filled_by(count, timing => grade_timing(platform, cue, timing, backdrop))
 }
 
+// The claims use this. It goes through all of one timing.
+pub fn worst_share(platform: Platform, cue: Cue, timing: Int) -> F64 {
+  strain.find_worst(platform, timings.timed(cue, timing, platform.tick_hz))?.share else 0.0
+}
+
+spec fn is_backdrop_of(cue: Cue, fixed: Cue, tick_hz: Positive) -> Bool {
+  kept = cue.layers.filter(layer => layer.window is none)
+  fixed.strength == cue.strength
+    and fixed.layers.size == kept.size
+    and handover.are_marked(fixed.layers, tick_hz)
+    and every at, layer in kept {
+      identical(fixed.layers[at], Layer { ..layer, gives_way: fixed.layers[at].gives_way })
+    }
+}
+
 fn without_moving(cue: Cue, tick_hz: Positive) -> Cue {
+  claim is_backdrop_of(cue, result, tick_hz)
+
   layers = cue.layers.filter(layer => layer.window is none)
   Cue { name: cue.name, layers: handover.mark(layers, tick_hz), strength: cue.strength }
 }
 
 fn measure_backdrop(platform: Platform, fixed: Cue, tick_count: Int) -> Backdrop {
+  claim identical(result.cue, fixed) and result.is_measured(platform)
+
   neutral_lengths = motion.neutral_lengths(platform)
   var failing_ticks = List<Int>(), peaks = List<Peak>(), player = Player(platform, fixed)
   for tick in 0..tick_count {
-    grade = grade_tick(platform, neutral_lengths, player.readings_at(tick), tick)
-    if grade.fails { failing_ticks.push(tick) }
-    if grade.share > 0.0 { peaks.push(Peak { tick, share: grade.share }) }
+    invariant every each in failing_ticks {
+      0 <= each < tick and not tick_passes(platform, fixed, each)
+    }
+
+    invariant every seen in 0..tick {
+      tick_passes(platform, fixed, seen) or failing_ticks.has(seen)
+    }
+
+    invariant every peak in peaks {
+      0 <= peak.tick < tick and peak.share == strain.largest_share_at(platform, fixed, peak.tick)
+    }
+
+    invariant every seen in 0..tick {
+      strain.largest_share_at(platform, fixed, seen) == 0.0
+        or any peak in peaks { peak.tick == seen }
+    }
+
+    readings = player.readings_at(tick)
+    passes = strength.are_within(platform, readings)
+    share = strain.largest_share(platform, neutral_lengths, readings)
+    prove passes == tick_passes(platform, fixed, tick)
+    prove share == strain.largest_share_at(platform, fixed, tick)
+    if not passes { failing_ticks.push(tick) }
+    if share > 0.0 { peaks.push(Peak { tick, share }) }
   }
 
-  peaks.sort_by(peak => -peak.share)
-  Backdrop { tick_count, failing_ticks, peaks }
+  peaks.sort_with((a, b) => a.share > b.share)
+  Backdrop { cue: fixed, tick_count, failing_ticks, peaks }
 }
 
 fn grade_timing(platform: Platform, cue: Cue, timing: Int, backdrop: Backdrop) -> Grade {
-  timed = timings.timed(cue, timing, platform.tick_hz)
-  touched = touched_ticks(cue, timed, platform.tick_hz)
-  neutral_lengths = motion.neutral_lengths(platform)
+  proved require not cue.windows.is_empty() or handover.are_marked(cue.layers, platform.tick_hz)
+  proved require timing >= 0
+  proved require is_backdrop_of(cue, backdrop.cue, platform.tick_hz), backdrop.is_measured(platform)
 
-  var grade = backdrop.grade_without(touched, timed.tick_count(platform.tick_hz))
-  var player = Player(platform, timed)
-  for tick in touched {
-    each = grade_tick(platform, neutral_lengths, player.readings_at(tick), tick)
-    if each.fails { grade.fails = true }
-    if each.share > grade.share { grade.share = each.share }
+  claim result.fails == not strength.timing_passes(platform, cue, timing)
+  claim result.share == worst_share(platform, cue, timing)
+
+  timed = timings.timed(cue, timing, platform.tick_hz)
+  tick_count = timed.tick_count(platform.tick_hz)
+  touched = touched_ticks(cue, timed, platform.tick_hz)
+  spec fixed = backdrop.cue
+  prove is_timing_of(cue, timed, platform.tick_hz)
+  prove every tick in 0..tick_count {
+    if not touched.has(tick) {
+      tick_passes(platform, fixed, tick) == tick_passes(platform, timed, tick)
+        and strain.largest_share_at(platform, fixed, tick)
+          == strain.largest_share_at(platform, timed, tick)
+    }
+  } by {
+    same_readings(platform, cue, fixed, timed, tick)
+  }
+
+  untouched = backdrop.grade_without(touched, tick_count)
+  measured = measure_ticks(platform, timed, touched)
+  prove every tick in 0..tick_count {
+    touched.has(tick) or strain.largest_share_at(platform, fixed, tick) <= untouched.share
+  }
+
+  prove untouched.fails == any tick in 0..tick_count {
+    not touched.has(tick) and not tick_passes(platform, timed, tick)
+  }
+
+  prove every tick in 0..tick_count {
+    touched.has(tick) or strain.largest_share_at(platform, timed, tick) <= untouched.share
+  }
+
+  prove untouched.share == 0.0 or any tick in 0..tick_count {
+    strain.largest_share_at(platform, timed, tick) == untouched.share
+  }
+
+  prove (untouched.fails or measured.fails)
+    == any tick in 0..tick_count { not tick_passes(platform, timed, tick) }
+  prove every tick in 0..tick_count {
+    if touched.has(tick) {
+      strain.largest_share_at(platform, timed, tick) <= measured.share
+    }
+  }
+
+  share = if measured.share > untouched.share { measured.share } else { untouched.share }
+  proof strain.is_the_worst(platform, timed, share)
+  Grade { fails: untouched.fails or measured.fails, share }
+}
+
+fn measure_ticks(platform: Platform, timed: Cue, ticks: Set<Int>) -> Grade {
+  claim result.fails == any tick in ticks { not tick_passes(platform, timed, tick) }
+  claim every tick in ticks {
+    strain.largest_share_at(platform, timed, tick) <= result.share
+  }
+
+  claim result.share == 0.0 or any tick in ticks {
+    strain.largest_share_at(platform, timed, tick) == result.share
+  }
+
+  neutral_lengths = motion.neutral_lengths(platform)
+  var grade = Grade { fails: false, share: 0.0 }, player = Player(platform, timed)
+  for tick in ticks {
+    readings = player.readings_at(tick)
+    passes = strength.are_within(platform, readings)
+    share = strain.largest_share(platform, neutral_lengths, readings)
+    prove passes == tick_passes(platform, timed, tick)
+    prove share == strain.largest_share_at(platform, timed, tick)
+    if not passes { grade.fails = true }
+    if share > grade.share { grade.share = share }
   }
 
   grade
@@ -64,6 +198,12 @@ fn grade_timing(platform: Platform, cue: Cue, timing: Int, backdrop: Backdrop) -
 
 // An effect has a part in the readings of its own ticks, and of the two after them.
 fn touched_ticks(cue: Cue, timed: Cue, tick_hz: Positive) -> Set<Int> {
+  claim every tick in result { 0 <= tick < timed.tick_count(tick_hz) }
+  claim every at, layer in timed.layers {
+    cue.layers[at].window is none
+      or every tick in layer.first_tick(tick_hz)..layer.last_tick(tick_hz) + 3 { result.has(tick) }
+  }
+
   var touched = Set<Int>()
   for at, layer in timed.layers {
     if cue.layers[at].window is none { continue }
@@ -77,6 +217,15 @@ fn touched_ticks(cue: Cue, timed: Cue, tick_hz: Positive) -> Set<Int> {
 fn Backdrop.grade_without(self, touched: Set<Int>, end: Int) -> Grade {
   require end <= @tick_count
 
+  claim result.fails == any tick in @failing_ticks { tick < end and not touched.has(tick) }
+  claim every each in @peaks {
+    each.tick >= end or touched.has(each.tick) or each.share <= result.share
+  }
+
+  claim result.share == 0.0 or any each in @peaks {
+    each.tick < end and not touched.has(each.tick) and each.share == result.share
+  }
+
   peak = @peaks.first_where(each => each.tick < end and not touched.has(each.tick))
   Grade {
     fails: @failing_ticks.any(tick => tick < end and not touched.has(tick)),
@@ -84,14 +233,132 @@ fn Backdrop.grade_without(self, touched: Set<Int>, end: Int) -> Grade {
   }
 }
 
-fn grade_tick(
-  platform: Platform,
-  neutral_lengths: Lengths,
-  readings: [Reading; leg_count],
+// The two cues have the same effects and strength, but the second may have moved those with
+// windows.
+spec fn is_timing_of(cue: Cue, timed: Cue, tick_hz: Positive) -> Bool {
+  timed.strength == cue.strength
+    and timed.layers.size == cue.layers.size
+    and handover.are_marked(timed.layers, tick_hz)
+    and every at, layer in cue.layers {
+      layer.window is not none
+        or identical(timed.layers[at], Layer { ..layer, gives_way: timed.layers[at].gives_way })
+    }
+}
+
+proof fn same_readings(platform: Platform, cue: Cue, fixed: Cue, timed: Cue, tick: Int) {
+  require is_backdrop_of(cue, fixed, platform.tick_hz)
+  require 0 <= tick <= Int.max_value(), is_timing_of(cue, timed, platform.tick_hz)
+  require every at, layer in cue.layers {
+    layer.window is none or not timed.layers[at].plays_in(tick - 2, tick, platform.tick_hz)
+  }
+
+  claim identical(
+    motion.readings_at(platform, fixed, tick),
+    motion.readings_at(platform, timed, tick),
+  )
+
+  backdrop_is_exact(cue, fixed, timed, tick - 2, platform.tick_hz)
+  backdrop_is_exact(cue, fixed, timed, tick - 1, platform.tick_hz)
+  backdrop_is_exact(cue, fixed, timed, tick, platform.tick_hz)
+}
+
+// While the effects that move are silent, a timing has exactly the backdrop's pose, handovers and
+// all.
+proof fn backdrop_is_exact(cue: Cue, fixed: Cue, timed: Cue, tick: Int, tick_hz: Positive) {
+  require is_backdrop_of(cue, fixed, tick_hz)
+  require Int.min_value() <= tick <= Int.max_value(), is_timing_of(cue, timed, tick_hz)
+  require every at, layer in cue.layers {
+    layer.window is none or not timed.layers[at].plays_in(tick, tick, tick_hz)
+  }
+
+  claim identical(fixed.pose_at(tick, tick_hz), timed.pose_at(tick, tick_hz))
+
+  kept = cue.layers.filter(layer => layer.window is none)
+  poses = timed.layers.map(layer => layer.pose_at(tick, tick_hz))
+  prove every at, layer in cue.layers {
+    identical(
+      poses[at],
+      if layer.window is none { pose_among(layer, kept, tick, tick_hz) } else { pose.neutral },
+    )
+  } by {
+    same_pose(cue, timed, at, tick, tick_hz)
+  }
+
+  moving_layers_add_nothing(cue.layers, poses, kept, tick, tick_hz)
+  handover.same_handovers(kept, fixed.layers, tick_hz)
+  prove every at, layer in kept {
+    identical(fixed.layers[at].pose_at(tick, tick_hz), pose_among(layer, kept, tick, tick_hz))
+  }
+
+  prove identical(
+    fixed.layers.map(layer => layer.pose_at(tick, tick_hz)),
+    kept.map(layer => pose_among(layer, kept, tick, tick_hz)),
+  )
+}
+
+// Returns what a layer adds in a cue of these layers.
+spec fn pose_among(layer: Layer, layers: [Layer], tick: Int, tick_hz: Positive) -> Pose {
+  if not (Int.min_value() <= tick <= Int.max_value()) { return pose.neutral }
+  gives_way = any later in layers { takes_last_tick(layer, later, tick_hz) }
+  Layer { ..layer, gives_way }.pose_at(tick, tick_hz)
+}
+
+proof fn same_pose(cue: Cue, timed: Cue, at: Int, tick: Int, tick_hz: Positive) {
+  require Int.min_value() <= tick <= Int.max_value(), is_timing_of(cue, timed, tick_hz)
+  require 0 <= at < cue.layers.size
+  require every other, layer in cue.layers {
+    layer.window is none or not timed.layers[other].plays_in(tick, tick, tick_hz)
+  }
+
+  spec own = cue.layers[at]
+  spec kept = cue.layers.filter(layer => layer.window is none)
+  claim identical(
+    timed.layers[at].pose_at(tick, tick_hz),
+    if own.window is none { pose_among(own, kept, tick, tick_hz) } else { pose.neutral },
+  )
+
+  if own.window is none and tick == own.last_tick(tick_hz) {
+    prove every other, later in cue.layers {
+      takes_last_tick(timed.layers[at], timed.layers[other], tick_hz)
+        == (later.window is none and takes_last_tick(own, later, tick_hz))
+    }
+
+    prove timed.layers[at].gives_way == any later in kept { takes_last_tick(own, later, tick_hz) }
+  }
+}
+
+proof fn moving_layers_add_nothing(
+  layers: [Layer],
+  poses: [Pose],
+  kept: [Layer],
   tick: Int,
-) -> Grade {
-  Grade {
-    fails: not strength.are_within(platform, readings),
-    share: strain.find_over(0.0, platform, neutral_lengths, readings, tick)?.share else 0.0,
+  tick_hz: Positive,
+) {
+  require poses.size == layers.size
+  require every at, layer in layers {
+    identical(
+      poses[at],
+      if layer.window is none { pose_among(layer, kept, tick, tick_hz) } else { pose.neutral },
+    )
+  }
+
+  claim identical(
+    sum_of(
+      layers
+        .filter(layer => layer.window is none)
+        .map(layer => pose_among(layer, kept, tick, tick_hz))
+    ),
+    sum_of(poses),
+  )
+
+  if layers.size > 0 {
+    moving_layers_add_nothing(
+      layers[..layers.size - 1],
+      poses[..poses.size - 1],
+      kept,
+      tick,
+      tick_hz,
+    )
+    neutral_leaves_a_sum(poses[..poses.size - 1])
   }
 }

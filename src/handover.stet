@@ -21,7 +21,7 @@ fn any_at(layers: ByTick, tick: Int, is_wanted: fn(Layer) -> Bool) -> Bool {
 }
 
 // This is a handover in which both effects would play the same tick.
-fn takes_last_tick(earlier: Layer, later: Layer, tick_hz: Positive) -> Bool {
+pub fn takes_last_tick(earlier: Layer, later: Layer, tick_hz: Positive) -> Bool {
   hands_over(earlier, later, tick_hz)
     and earlier.last_tick(tick_hz) == later.first_tick(tick_hz) <= later.last_tick(tick_hz)
 }
@@ -100,7 +100,7 @@ fn is_seamless(earlier: Layer, later: Layer, tick_hz: Positive) -> Bool {
 }
 
 // Handovers go by the effects' rows and starts alone.
-proof fn same_handovers(before: [Layer], after: [Layer], tick_hz: Positive) {
+pub proof fn same_handovers(before: [Layer], after: [Layer], tick_hz: Positive) {
   require before.size == after.size
   require every at, layer in before {
     identical(after[at].effect, layer.effect) and identical(after[at].start, layer.start)

@@ -22,8 +22,8 @@ fn share(limit: Limit, reading: Reading, limits: Limits, neutral_length: F64) ->
   (limit.value(reading) - at_rest) / (limit.bound(limits) - at_rest)
 }
 
-// The claims below use this. The search measures all six legs at once.
-fn share_at(platform: Platform, cue: Cue, leg: LegIndex, limit: Limit, tick: Int) -> F64 {
+// The claims use this. The search measures all six legs at once.
+pub fn share_at(platform: Platform, cue: Cue, leg: LegIndex, limit: Limit, tick: Int) -> F64 {
   reading = motion.readings_at(platform, cue, tick)[leg]
   share(limit, reading, platform.legs[leg].limits, motion.neutral_lengths(platform)[leg])
 }
@@ -33,6 +33,7 @@ fn share_at(platform: Platform, cue: Cue, leg: LegIndex, limit: Limit, tick: Int
 pub fn find_worst(platform: Platform, cue: Cue) -> Strain? {
   claim if result is some(found) {
     0 <= found.tick < cue.tick_count(platform.tick_hz)
+      and found.share > 0.0
       and found.share == share_at(platform, cue, found.leg, found.limit, found.tick)
       and identical(
         found.value,
@@ -68,8 +69,31 @@ pub fn find_worst(platform: Platform, cue: Cue) -> Strain? {
   worst
 }
 
+pub type Share = F64 where it >= 0.0
+
+// Returns the largest share at one tick, or 0 if no leg moves.
+pub fn largest_share(
+  platform: Platform,
+  neutral_lengths: Lengths,
+  readings: [Reading; leg_count],
+) -> Share {
+  find_over(0.0, platform, neutral_lengths, readings, 0)?.share else 0.0
+}
+
+pub fn largest_share_at(platform: Platform, cue: Cue, tick: Int) -> Share {
+  claim every leg: LegIndex {
+    every limit: Limit { not (share_at(platform, cue, leg, limit, tick) > result) }
+  }
+
+  claim result == 0.0 or any leg: LegIndex {
+    any limit: Limit { share_at(platform, cue, leg, limit, tick) == result }
+  }
+
+  largest_share(platform, motion.neutral_lengths(platform), motion.readings_at(platform, cue, tick))
+}
+
 // Returns the largest strain at one tick, if its share is over the threshold.
-pub fn find_over(
+fn find_over(
   threshold: F64,
   platform: Platform,
   neutral_lengths: Lengths,
@@ -113,4 +137,15 @@ pub fn find_over(
   }
 
   worst
+}
+
+// The worst leg's share is the largest of any tick's.
+pub proof fn is_the_worst(platform: Platform, cue: Cue, largest: Share) {
+  spec tick_count = cue.tick_count(platform.tick_hz)
+
+  require every tick in 0..tick_count { largest_share_at(platform, cue, tick) <= largest }
+  require largest == 0.0
+    or any tick in 0..tick_count { largest_share_at(platform, cue, tick) == largest }
+
+  claim if find_worst(platform, cue) returns worst { largest == (worst?.share else 0.0) }
 }

@@ -1,5 +1,7 @@
 // Finds a reduced strength at which a cue passes.
 import ./cue { Cue, Layer, Percent, silent_strength_is_ignored }
+import ./handover
+import ./input { Positive }
 import ./limit
 import ./motion { Reading }
 import ./platform { Platform, leg_count }
@@ -23,7 +25,8 @@ fn Dial.setting(self, cue: Cue) -> Percent {
 pub fn Dial.turned_to(self, strength: Percent, take cue: Cue) -> Cue {
   claim if self is :whole_cue { identical(result, Cue { ..old cue, strength }) }
   claim if self is :layer(turned) {
-    result.strength == (old cue).strength
+    result.name == (old cue).name
+      and result.strength == (old cue).strength
       and result.windows == (old cue).windows
       and result.layers.size == (old cue).layers.size
       and every at, layer in (old cue).layers {
@@ -81,26 +84,20 @@ fn failing_tick_in(platform: Platform, cue: Cue, start: Int, end: Int) -> Int? {
   none
 }
 
-pub fn timing_passes(platform: Platform, cue: Cue, timing: Int) -> Bool {
-  claim result
-    == every tick in 0..timed(cue, timing, platform.tick_hz).tick_count(platform.tick_hz) {
-      tick_passes(platform, timed(cue, timing, platform.tick_hz), tick)
-    }
-
-  next_failing_tick(platform, timed(cue, timing, platform.tick_hz), 0) is none
+pub spec fn every_tick_passes(platform: Platform, cue: Cue) -> Bool {
+  every tick in 0..cue.tick_count(platform.tick_hz) { tick_passes(platform, cue, tick) }
 }
 
-pub fn passes_at(platform: Platform, cue: Cue, dial: Dial, strength: Percent) -> Bool {
-  claim result == every timing in 0..timings.count(cue.windows) {
+pub spec fn timing_passes(platform: Platform, cue: Cue, timing: Int) -> Bool {
+  0 <= timing <= Int.max_value()
+    and timed(cue, timing, platform.tick_hz) returns _
+    and every_tick_passes(platform, timed(cue, timing, platform.tick_hz))
+}
+
+pub spec fn passes_at(platform: Platform, cue: Cue, dial: Dial, strength: Percent) -> Bool {
+  dial.turned_to(strength, cue) returns _ and every timing in 0..timings.combinations(cue.windows) {
     timing_passes(platform, dial.turned_to(strength, cue), timing)
   }
-
-  turned = dial.turned_to(strength, copy cue)
-  for timing in 0..timings.count(cue.windows) {
-    if not timing_passes(platform, turned, timing) { return false }
-  }
-
-  true
 }
 
 // Returns the highest strength below the dial's setting that passes.
@@ -128,12 +125,19 @@ fn highest_passing(
 
   var tick = worst_tick, timing = worst_timing
   for strength in reverse 1..dial.setting(cue) {
+    invariant 0 <= timing < timings.count(cue.windows)
+    invariant every higher in strength..dial.setting(cue) {
+      not passes_at(platform, cue, dial, higher)
+    }
+
     weaker = dial.turned_to(strength, copy cue)  // The copy shares its effects.
     if next_failing_tick(platform, timed(weaker, timing, platform.tick_hz), tick) is some(failing) {
+      prove not timing_passes(platform, weaker, timing)
       tick = failing
       continue
     }
 
+    prove timing_passes(platform, weaker, timing)
     if weaker.windows.is_empty() { return strength }
     surveyed = survey.run(platform, weaker)
     if surveyed.failed == 0 { return strength }
@@ -160,6 +164,7 @@ fn fails_without(platform: Platform, cue: Cue, at: Size, tick: Int) -> Bool {
     silent_strength_is_ignored(cue, weaker, at, tick - 1, platform.tick_hz)
     silent_strength_is_ignored(cue, weaker, at, tick, platform.tick_hz)
     prove not tick_passes(platform, weaker, tick)
+    prove not timing_passes(platform, weaker, 0)
   }
 
   true
@@ -212,11 +217,58 @@ pub fn suggest(
 
   worst_case = timed(cue, worst_timing, platform.tick_hz)
   for at in 0..cue.layers.size {
-    if fails_without(platform, worst_case, at, worst_tick) { continue }
+    if fails_without(platform, worst_case, at, worst_tick) {
+      prove every lower: Percent { not passes_at(platform, cue, :layer(at), lower) } by {
+        a_timing_decides(platform, cue, worst_timing, at, lower)
+      }
+
+      continue
+    }
+
     if highest_passing(platform, cue, :layer(at), worst_tick, worst_timing) is some(strength) {
       suggestions.push(Suggestion { dial: :layer(at), strength })
     }
   }
 
   suggestions
+}
+
+// A strength that fails in one timing doesn't pass.
+proof fn a_timing_decides(platform: Platform, cue: Cue, timing: Int, at: Size, strength: Percent) {
+  require 0 <= timing < timings.combinations(cue.windows), timing <= Int.max_value()
+  require at < cue.layers.size
+
+  claim if timed(cue, timing, platform.tick_hz) returns played
+      and passes_at(platform, cue, :layer(at), strength) {
+    passes_at(platform, played, :layer(at), strength)
+  }
+
+  if timed(cue, timing, platform.tick_hz) returns played
+      and passes_at(platform, cue, :layer(at), strength) {
+    a_strength_keeps_the_timing(cue, timing, at, strength, platform.tick_hz)
+    prove timing_passes(platform, Dial.layer(at).turned_to(strength, cue), timing)
+    prove timing_passes(platform, Dial.layer(at).turned_to(strength, played), 0)
+  }
+}
+
+// It makes no difference whether a timing is chosen before an effect is turned down, or after.
+proof fn a_strength_keeps_the_timing(
+  cue: Cue,
+  timing: Int,
+  at: Size,
+  strength: Percent,
+  tick_hz: Positive,
+) {
+  require at < cue.layers.size
+
+  spec dial = Dial.layer(at)
+  claim if timed(cue, timing, tick_hz) returns before
+      and timed(dial.turned_to(strength, cue), timing, tick_hz) returns after {
+    identical(after, dial.turned_to(strength, before))
+  }
+
+  if timed(cue, timing, tick_hz) returns before
+      and timed(dial.turned_to(strength, cue), timing, tick_hz) returns after {
+    handover.same_handovers(before.layers, after.layers, tick_hz)
+  }
 }

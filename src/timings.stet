@@ -4,16 +4,50 @@ import ./cue { Cue, Layer, Window }
 import ./handover
 import ./input { Positive, Seconds }
 
+pub spec fn combinations(windows: [Window]) -> Int {
+  claim result >= 1
+
+  last = windows.last() else return 1
+  combinations(windows[..windows.size - 1]) * last.start_count
+}
+
 pub fn count(windows: [Window]) -> Int {
+  claim result == combinations(windows)
+  claim result >= 1 and (result == 1 or not windows.is_empty())
+
   var product = 1
-  for window in windows { product *= window.start_count }
+  for at, window in windows {
+    invariant product == combinations(windows[..at])
+
+    product *= window.start_count
+  }
+
   product
+}
+
+// Has a delay for each window, and one that the window allows.
+pub spec fn is_choice(windows: [Window], ticks: [Int]) -> Bool {
+  ticks.size == windows.size and every at, window in windows { 0 <= ticks[at] < window.start_count }
+}
+
+spec fn digits(windows: [Window], number: Int) -> [Int] {
+  claim result.size == windows.size
+  claim number < 0 or is_choice(windows, result)
+
+  last = windows.last() else return []
+  digits(windows[..windows.size - 1], number / last.start_count) + [number % last.start_count]
 }
 
 // Returns how many ticks a timing delays each window by.
 pub fn delays(windows: [Window], timing: Int) -> List<Int> {
+  claim result == digits(windows, timing)
+  claim timing < 0 or is_choice(windows, result)
+
   var ticks = List.filled(windows.size, 0), rest = timing
   for at, window in reverse windows {
+    invariant ticks.size == windows.size
+    invariant digits(windows[..at], rest) + ticks[at..] == digits(windows, timing)
+
     ticks[at] = rest % window.start_count
     rest /= window.start_count
   }
@@ -35,9 +69,52 @@ fn delayed(layer: Layer, ticks: [Int], tick_hz: Positive) -> Layer {
 // Returns the cue that the sheet would give if this timing's starts were written in it, in place of
 // the windows.
 pub fn timed(cue: Cue, timing: Int, tick_hz: Positive) -> Cue {
+  claim result.windows.is_empty() and result.name == cue.name and result.strength == cue.strength
+  claim result.layers.size == cue.layers.size
+  claim if cue.windows.is_empty() { identical(result, cue) }
+  claim cue.windows.is_empty() or handover.are_marked(result.layers, tick_hz)
+
+  // Each effect is as it was, but for being delayed by just what its window is.
+  claim cue.windows.is_empty() or every at, layer in cue.layers {
+    moved = result.layers[at]
+    identical(moved, Layer {
+      ..layer,
+      start: moved.start,
+      gives_way: moved.gives_way,
+      window: none,
+    })
+      and if layer.window is some(window) {
+        window < cue.windows.size
+          and identical(
+            F64(moved.start),
+            delayed_start(layer.start, delays(cue.windows, timing)[window], tick_hz),
+          )
+      } else {
+        identical(moved.start, layer.start)
+      }
+  }
+
   if cue.windows.is_empty() { return cue }
 
   ticks = delays(cue.windows, timing)
   layers = cue.layers.map(layer => delayed(layer, ticks, tick_hz))
   Cue { name: cue.name, layers: handover.mark(layers, tick_hz), strength: cue.strength }
+}
+
+spec fn number_of(windows: [Window], ticks: [Int]) -> Int {
+  if windows.is_empty() or ticks.is_empty() { return 0 }
+  earlier = number_of(windows[..windows.size - 1], ticks[..ticks.size - 1])
+  earlier * windows[windows.size - 1].start_count + ticks[ticks.size - 1]
+}
+
+// No combination of starts is left out.
+pub proof fn every_choice_is_a_timing(windows: [Window], ticks: [Int]) {
+  require is_choice(windows, ticks)
+
+  claim 0 <= number_of(windows, ticks) < combinations(windows)
+  claim digits(windows, number_of(windows, ticks)) == ticks
+
+  if windows.size > 0 {
+    every_choice_is_a_timing(windows[..windows.size - 1], ticks[..ticks.size - 1])
+  }
 }

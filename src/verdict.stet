@@ -1,6 +1,7 @@
 // All that the checker has to say about one cue.
 import ./cue { Cue }
 import ./findings { Finding }
+import ./grade
 import ./limit { Limit, is_within }
 import ./motion
 import ./platform { LegIndex, Platform }
@@ -18,6 +19,14 @@ pub data Verdict {
 }
 
 pub fn Verdict.passes(self) -> Bool { @findings.is_empty() }
+
+spec fn has_no_fault(platform: Platform, cue: Cue) -> Bool {
+  every tick in 0..cue.tick_count(platform.tick_hz) {
+    every leg: LegIndex {
+      every limit: Limit { not findings.is_failing(platform, cue, leg, limit, tick) }
+    }
+  }
+}
 
 pub fn check(platform: Platform, cue: Cue) -> Verdict {
   spec hz = platform.tick_hz
@@ -38,14 +47,10 @@ pub fn check(platform: Platform, cue: Cue) -> Verdict {
 
   // A cue passes exactly when every leg is within all of its limits at every tick of every timing.
   claim result.passes() == every timing in 0..timings.count(cue.windows) {
-    every tick in 0..timed(cue, timing, hz).tick_count(hz) {
-      every leg: LegIndex {
-        every limit: Limit {
-          not findings.is_failing(platform, timed(cue, timing, hz), leg, limit, tick)
-        }
-      }
-    }
+    has_no_fault(platform, timed(cue, timing, hz))
   }
+
+  claim result.survey is not some(counted) or result.passes() == (counted.failed == 0)
 
   claim every each in result.suggestions {
     strength.passes_at(platform, cue, each.dial, each.strength)
@@ -60,6 +65,29 @@ pub fn check(platform: Platform, cue: Cue) -> Verdict {
     findings.is_failing(platform, shown, first.leg, first.limit, first.first_tick)
   }
 
+  prove if found.first() is some(first) {
+    not strength.tick_passes(platform, shown, first.first_tick)
+  }
+
+  prove if found.is_empty() {
+    every tick in 0..shown.tick_count(hz) { strength.tick_passes(platform, shown, tick) }
+  }
+
+  prove found.is_empty() == strength.timing_passes(platform, cue, worst_timing)
+  prove found.is_empty() == every timing in 0..timings.combinations(cue.windows) {
+    strength.timing_passes(platform, cue, timing)
+  }
+
+  prove every timing in 0..timings.combinations(cue.windows) {
+    if strength.timing_passes(platform, cue, timing) {
+      has_no_fault(platform, timed(cue, timing, hz))
+    }
+  } by {
+    tests_agree(platform, timed(cue, timing, hz))
+  }
+
+  prove found.is_empty() == has_no_fault(platform, shown)
+
   worst = strain.find_worst(platform, shown)
   var suggestions = List<Suggestion>()
   if not found.is_empty() {
@@ -70,27 +98,58 @@ pub fn check(platform: Platform, cue: Cue) -> Verdict {
   Verdict { survey: surveyed, shown, findings: found, worst, suggestions }
 }
 
+// The survey's test of a tick and the findings' are written apart.
+proof fn tests_agree(platform: Platform, cue: Cue) {
+  require strength.every_tick_passes(platform, cue)
+
+  claim has_no_fault(platform, cue)
+}
+
 // A cue that passes never takes a leg past a limit in any timing, even at the ticks that weren't
 // checked.
 pub proof fn a_pass_is_safe(platform: Platform, cue: Cue, timing: Int, leg: LegIndex, tick: Int) {
   require motion.has_room_to_move(platform), 0 <= timing < timings.count(cue.windows)
   require Int.min_value() + 2 <= tick <= Int.max_value()
 
-  spec played = timed(cue, timing, platform.tick_hz)
   claim if check(platform, cue) returns verdict and verdict.passes() {
-    if motion.readings_at(platform, played, tick) returns readings {
+    if timed(cue, timing, platform.tick_hz) returns played
+        and motion.readings_at(platform, played, tick) returns readings {
       is_within(readings[leg], platform.legs[leg].limits)
     }
   }
 
-  if tick < 0 or tick >= played.tick_count(platform.tick_hz) {
-    motion.is_at_rest_outside(platform, played, tick, leg)
-  } else if check(platform, cue) returns verdict and verdict.passes() {
-    // Inside the cue, each of the four limits was checked.
-    prove not findings.is_failing(platform, played, leg, :min_length, tick)
-      and not findings.is_failing(platform, played, leg, :max_length, tick)
-      and not findings.is_failing(platform, played, leg, :speed, tick)
-      and not findings.is_failing(platform, played, leg, :acceleration, tick)
+  if timed(cue, timing, platform.tick_hz) returns played {
+    if tick < 0 or tick >= played.tick_count(platform.tick_hz) {
+      motion.is_at_rest_outside(platform, played, tick, leg)
+    } else if check(platform, cue) returns verdict and verdict.passes() {
+      // Inside the cue, each of the four limits was checked.
+      prove not findings.is_failing(platform, played, leg, :min_length, tick)
+        and not findings.is_failing(platform, played, leg, :max_length, tick)
+        and not findings.is_failing(platform, played, leg, :speed, tick)
+        and not findings.is_failing(platform, played, leg, :acceleration, tick)
+    }
+  }
+}
+
+// No timing takes a leg closer to a limit, or further past one, than the one that's shown. A timing
+// is only let off if it's within every limit and the one that's shown isn't.
+pub proof fn no_timing_is_worse(
+  platform: Platform,
+  cue: Cue,
+  timing: Int,
+  leg: LegIndex,
+  limit: Limit,
+  tick: Int,
+) {
+  require 0 <= timing < timings.count(cue.windows)
+
+  claim if check(platform, cue) returns verdict
+      and timed(cue, timing, platform.tick_hz) returns played {
+    if 0 <= tick < played.tick_count(platform.tick_hz)
+        and grade.worst_share(platform, cue, timing) returns _ {
+      not (strain.share_at(platform, played, leg, limit, tick) > (verdict.worst?.share else 0.0))
+        or (strength.timing_passes(platform, cue, timing) and not verdict.passes())
+    }
   }
 }
 
