@@ -46,12 +46,19 @@ spec fn is_as_listed(cue: Cue, entry: CueEntry) -> Bool {
       cue.layers[at].name == listed.file
         and identical(cue.layers[at].start, listed.start_s)
         and cue.layers[at].strength == listed.strength_percent
+        and if cue.layers[at].window is some(window) {
+          window < cue.windows.size
+            and cue.windows[window].layer == (listed.moves_with else at + 1) - 1
+        } else {
+          listed.latest_start_s is none and listed.moves_with is none
+        }
     }
 }
 
 // Reads each effect once, however many cues play it.
 pub fn LocatedSheet.load_cues(self, tick_hz: Positive) -> List<Cue> {
-  // No cue or effect of the sheet is left out, and each keeps its start and its strength.
+  // No cue or effect of the sheet is left out, and each keeps its start, its strength and the
+  // window that delays it.
   claim if succeeds {
     result.size == @sheet.cues.size
       and every at, entry in @sheet.cues { is_as_listed(result[at], entry) }

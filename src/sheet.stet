@@ -92,7 +92,8 @@ fn CueEntry.check_last_starts(self, windows: [Window], tick_hz: Positive) {
 
 // Returns which of the cue's windows delays an effect.
 pub fn CueEntry.window_of(self, at: Size, windows: [Window]) -> Size? {
-  owner = if @effects[at].moves_with is some(number) { number - 1 } else { at }
-  if @effects[owner].latest_start_s is none { return none }
-  windows.find_where(window => window.layer == owner) else panic("each window is listed")
+  entry = @effects[at]
+  if entry.latest_start_s is none and entry.moves_with is none { return none }
+  owner = if entry.moves_with is some(number) { number - 1 } else { at }
+  windows.find_where(window => window.layer == owner) else panic("`parse` checked moves_with")
 }

@@ -10,7 +10,9 @@ import ./main
 import ./motion
 import ./platform { Limits, Platform }
 import ./pose { Point }
-import ./scenes { Rate, Rig, Scene }
+import ./report
+import ./scenes { Plan, Rate, Rig, Scene }
+import ./tick_table
 import ./verdict { Verdict }
 
 type Scenes = List<Scene> where 1 <= it.size <= 6
@@ -46,7 +48,8 @@ fn cue_name(at: Int) -> Text { "C" + "c".repeat(6 - at) }
 
 fn effect_file(cue: Int, effect: Int) -> Text { "{cue}-{effect}.csv" }
 
-fn write_cues(scenes: [Scene], rate: Rate) {
+// A cue's effects are given the extra fields in turn.
+fn write_cues(scenes: [Scene], rate: Rate, extras: [Text] = []) {
   var cues = List<Text>()
   for at, scene in scenes {
     var effects = List<Text>()
@@ -54,7 +57,7 @@ fn write_cues(scenes: [Scene], rate: Rate) {
       write_file(effect_file(at, number), script.csv(rate))
       effects.push("""
         \{"file": "{effect_file(at, number)}", "start_s": {rate.seconds(script.start)},
-         "strength_percent": {script.strength}}
+         "strength_percent": {script.strength}{extras.get(number) else ""}}
         """)
     }
 
@@ -211,5 +214,39 @@ test "the table has each leg's readings under that leg's headings" (rig: Rig, sc
     write_cues(scenes, rig.rate)
     expect run_command("rig.json cues.json --table {cue_name(chosen)}")
       == CommandResult { stdout: "{expected}\n" }
+  })
+}
+
+// Returns the fields that let a script move, if it may. A window ends up to half a tick after its
+// last start.
+fn window_fields(plan: Plan, script: Int, rate: Rate) -> Text {
+  (owner, slack) = plan.windows()[plan.window_of(script) else return ""]
+  if owner != script { return ", \"moves_with\": {owner + 1}" }
+  latest = rate.seconds(plan.scene.scripts[script].start + 2 * slack + Sim.below(2))
+  ", \"latest_start_s\": {latest}"
+}
+
+test "the report and the table go by the windows in the sheet" (rig: Rig, plan: Plan)
+    with scenarios {
+  set_time_limit(120s)
+  platform = rig.platform()
+  var cue = Cue { ..plan.cue(rig.rate), name: cue_name(0) }
+  for at, edit layer in cue.layers { layer.name = effect_file(0, at) }
+  outcome = verdict.check(platform, cue)
+
+  var table = List<u8>()
+  tick_table.write(platform, outcome.shown, bytes => table.extend(bytes))
+
+  scenarios.run(main.main, autostart: false, () => {
+    write_platform(platform)
+    write_cues(
+      [plan.scene],
+      rig.rate,
+      List.filled_by(cue.layers.size, at => window_fields(plan, at, rig.rate)),
+    )
+    result = run_command("rig.json cues.json")
+    expect result.stdout.starts_with("{report.describe(platform, cue, outcome)}\n")
+    expect result.exit_code == if outcome.passes() { 0 } else { 1 }
+    expect run_command("rig.json cues.json --table {cue.name}").stdout.bytes == table
   })
 }
