@@ -7,8 +7,8 @@ import ./handover { takes_last_tick }
 import ./input { Positive }
 import ./motion { Reading }
 import ./platform { Lengths, Platform, leg_count }
-import ./pose { Pose }
 import ./player { Player }
+import ./pose { Pose }
 import ./strain { Share }
 import ./strength { tick_passes }
 import ./timings
@@ -18,8 +18,8 @@ pub data Grade { fails: Bool, share: Share }
 
 data Peak { tick: Int, share: Share }
 
-// This covers the ticks below `tick_count`. The peaks have the largest share first, and leave out
-// the ticks at which no leg moves.
+// This covers its cue's ticks below `tick_count`. The peaks have the largest share first, and leave
+// out the ticks at which no leg moves.
 type Backdrop { cue: Cue, tick_count: Int, failing_ticks: List<Int>, peaks: List<Peak> }
   claim every later in 0..@peaks.size {
     every earlier in 0..later { @peaks[earlier].share >= @peaks[later].share }
@@ -64,6 +64,7 @@ pub fn worst_share(platform: Platform, cue: Cue, timing: Int) -> F64 {
   strain.find_worst(platform, timings.timed(cue, timing, platform.tick_hz))?.share else 0.0
 }
 
+// The second cue has just the effects that stay put, with their handovers to each other.
 spec fn is_backdrop_of(cue: Cue, fixed: Cue, tick_hz: Positive) -> Bool {
   kept = cue.layers.filter(layer => layer.window is none)
   fixed.strength == cue.strength
@@ -87,27 +88,13 @@ fn measure_backdrop(platform: Platform, fixed: Cue, tick_count: Int) -> Backdrop
   neutral_lengths = motion.neutral_lengths(platform)
   var failing_ticks = List<Int>(), peaks = List<Peak>(), player = Player(platform, fixed)
   for tick in 0..tick_count {
-    invariant every each in failing_ticks {
-      0 <= each < tick and not tick_passes(platform, fixed, each)
-    }
-
-    invariant every seen in 0..tick {
-      tick_passes(platform, fixed, seen) or failing_ticks.has(seen)
-    }
-
     invariant every peak in peaks {
       0 <= peak.tick < tick and peak.share == strain.largest_share_at(platform, fixed, peak.tick)
-    }
-
-    invariant every seen in 0..tick {
-      strain.largest_share_at(platform, fixed, seen) == 0.0
-        or any peak in peaks { peak.tick == seen }
     }
 
     readings = player.readings_at(tick)
     passes = strength.are_within(platform, readings)
     share = strain.largest_share(platform, neutral_lengths, readings)
-    prove passes == tick_passes(platform, fixed, tick)
     prove share == strain.largest_share_at(platform, fixed, tick)
     if not passes { failing_ticks.push(tick) }
     if share > 0.0 { peaks.push(Peak { tick, share }) }
@@ -130,6 +117,8 @@ fn grade_timing(platform: Platform, cue: Cue, timing: Int, backdrop: Backdrop) -
   touched = touched_ticks(cue, timed, platform.tick_hz)
   spec fixed = backdrop.cue
   prove is_timing_of(cue, timed, platform.tick_hz)
+
+  // At a tick that isn't touched, the backdrop has this timing's readings.
   prove every tick in 0..tick_count {
     if not touched.has(tick) {
       tick_passes(platform, fixed, tick) == tick_passes(platform, timed, tick)
@@ -142,16 +131,14 @@ fn grade_timing(platform: Platform, cue: Cue, timing: Int, backdrop: Backdrop) -
 
   untouched = backdrop.grade_without(touched, tick_count)
   measured = measure_ticks(platform, timed, touched)
+
+  // So the two grades cover all of its ticks between them.
   prove every tick in 0..tick_count {
     touched.has(tick) or strain.largest_share_at(platform, fixed, tick) <= untouched.share
   }
 
   prove untouched.fails == any tick in 0..tick_count {
     not touched.has(tick) and not tick_passes(platform, timed, tick)
-  }
-
-  prove every tick in 0..tick_count {
-    touched.has(tick) or strain.largest_share_at(platform, timed, tick) <= untouched.share
   }
 
   prove untouched.share == 0.0 or any tick in 0..tick_count {
@@ -289,11 +276,6 @@ proof fn backdrop_is_exact(cue: Cue, fixed: Cue, timed: Cue, tick: Int, tick_hz:
   prove every at, layer in kept {
     identical(fixed.layers[at].pose_at(tick, tick_hz), pose_among(layer, kept, tick, tick_hz))
   }
-
-  prove identical(
-    fixed.layers.map(layer => layer.pose_at(tick, tick_hz)),
-    kept.map(layer => pose_among(layer, kept, tick, tick_hz)),
-  )
 }
 
 // Returns what a layer adds in a cue of these layers.

@@ -126,9 +126,6 @@ fn highest_passing(
   var tick = worst_tick, timing = worst_timing
   for strength in reverse 1..dial.setting(cue) {
     invariant 0 <= timing < timings.count(cue.windows)
-    invariant every higher in strength..dial.setting(cue) {
-      not passes_at(platform, cue, dial, higher)
-    }
 
     weaker = dial.turned_to(strength, copy cue)  // The copy shares its effects.
     if next_failing_tick(platform, timed(weaker, timing, platform.tick_hz), tick) is some(failing) {
@@ -246,7 +243,6 @@ proof fn a_timing_decides(platform: Platform, cue: Cue, timing: Int, at: Size, s
   if timed(cue, timing, platform.tick_hz) returns played
       and passes_at(platform, cue, :layer(at), strength) {
     a_strength_keeps_the_timing(cue, timing, at, strength, platform.tick_hz)
-    prove timing_passes(platform, Dial.layer(at).turned_to(strength, cue), timing)
     prove timing_passes(platform, Dial.layer(at).turned_to(strength, played), 0)
   }
 }

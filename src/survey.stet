@@ -73,10 +73,6 @@ fn find_worst(grades: [Grade]) -> Int {
 
   var worst = 0
   for timing, each in grades {
-    invariant 0 <= worst < grades.size and worst <= timing
-    invariant every seen in 0..timing { not is_worse(grades[seen], grades[worst]) }
-    invariant every earlier in 0..worst { is_worse(grades[worst], grades[earlier]) }
-
     if is_worse(each, grades[worst]) { worst = timing }
   }
 
@@ -126,9 +122,6 @@ fn spans(marks: [Bool]) -> List<Span> {
 
   var found = List<Span>()
   for delay, is_marked in marks {
-    invariant are_apart(found, delay)
-    invariant every seen in 0..delay { covers(found, seen) == marks[seen] }
-
     if not is_marked { continue }
     if edit found.last() is some(open) and open.last == delay - 1 {
       open.last = delay

@@ -16,11 +16,7 @@ pub fn count(windows: [Window]) -> Int {
   claim result >= 1 and (result == 1 or not windows.is_empty())
 
   var product = 1
-  for at, window in windows {
-    invariant product == combinations(windows[..at])
-
-    product *= window.start_count
-  }
+  for window in windows { product *= window.start_count }
 
   product
 }
@@ -30,6 +26,7 @@ pub spec fn is_choice(windows: [Window], ticks: [Int]) -> Bool {
   ticks.size == windows.size and every at, window in windows { 0 <= ticks[at] < window.start_count }
 }
 
+// A timing's number has a digit for each window, in the base of that window's count of starts.
 spec fn digits(windows: [Window], number: Int) -> [Int] {
   claim result.size == windows.size
   claim number < 0 or is_choice(windows, result)
@@ -45,7 +42,6 @@ pub fn delays(windows: [Window], timing: Int) -> List<Int> {
 
   var ticks = List.filled(windows.size, 0), rest = timing
   for at, window in reverse windows {
-    invariant ticks.size == windows.size
     invariant digits(windows[..at], rest) + ticks[at..] == digits(windows, timing)
 
     ticks[at] = rest % window.start_count

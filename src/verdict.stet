@@ -65,12 +65,13 @@ pub fn check(platform: Platform, cue: Cue) -> Verdict {
     findings.is_failing(platform, shown, first.leg, first.limit, first.first_tick)
   }
 
-  prove if found.first() is some(first) {
-    not strength.tick_passes(platform, shown, first.first_tick)
-  }
-
   prove if found.is_empty() {
     every tick in 0..shown.tick_count(hz) { strength.tick_passes(platform, shown, tick) }
+  }
+
+  // The worst timing fails if any does, so its findings decide for them all.
+  prove if found.first() is some(first) {
+    not strength.tick_passes(platform, shown, first.first_tick)
   }
 
   prove found.is_empty() == strength.timing_passes(platform, cue, worst_timing)
@@ -85,8 +86,6 @@ pub fn check(platform: Platform, cue: Cue) -> Verdict {
   } by {
     tests_agree(platform, timed(cue, timing, hz))
   }
-
-  prove found.is_empty() == has_no_fault(platform, shown)
 
   worst = strain.find_worst(platform, shown)
   var suggestions = List<Suggestion>()
@@ -150,6 +149,13 @@ pub proof fn no_timing_is_worse(
       not (strain.share_at(platform, played, leg, limit, tick) > (verdict.worst?.share else 0.0))
         or (strength.timing_passes(platform, cue, timing) and not verdict.passes())
     }
+  }
+
+  if check(platform, cue) returns verdict
+      and grade.worst_share(platform, cue, timing) returns share {
+    // The survey has already compared this timing's worst leg with the one that's shown.
+    prove share <= (verdict.worst?.share else 0.0)
+      or (strength.timing_passes(platform, cue, timing) and not verdict.passes())
   }
 }
 
