@@ -39,6 +39,49 @@ The exit code is 0 if every cue passes or a table was printed, 1 if a cue fails,
 the arguments or a file, and 3 if the output couldn't be written. A closed pipe, as after `| head`,
 ends it with 141.
 
+## An effect that can start at any moment
+
+That landing was checked with the touchdown at 1.9 s. If it can come at any time, give it a *window*,
+as [example/windows.json](example/windows.json) does:
+
+    {"file": "effects/touchdown.csv", "latest_start_s": 4}
+
+It may then start at its `start_s`, or any whole number of ticks later, up to `latest_start_s` or a
+thousandth of a tick past it. A *timing* is one choice of start for each of a cue's windows. Each is
+judged as if its starts were written in the sheet, and the cue passes only if they all do.
+
+    tmp/cuecheck example/platform.json example/windows.json
+
+prints:
+
+    FAIL Any landing: 2 findings in 203 ticks
+      Timings: 201 checked, 72 failed.
+      Worst timing: effect 2 (effects/touchdown.csv) starts at 1.180 s.
+      ticks  seconds      leg  fault        peak  limit     peak at
+      70-77  1.400-1.540    1  too fast  578.641  500 mm/s  1.480 s
+      70-78  1.400-1.560    2  too fast  608.277  500 mm/s  1.480 s
+      Worst leg: 2, at 121.7% of its speed limit (608.277 mm/s at 1.480 s).
+      Can fail if effect 2 (effects/touchdown.csv) starts at 0.020-0.080 s.
+      Can fail if effect 2 (effects/touchdown.csv) starts at 0.700-1.360 s.
+      Can fail if effect 2 (effects/touchdown.csv) starts at 1.560-2.220 s.
+      Passes if the whole cue is turned down to 81%.
+      Passes if only effect 1 (effects/turbulence.csv) is turned down to 60%.
+      Passes if only effect 2 (effects/touchdown.csv) is turned down to 66%.
+
+    0 of 1 cue passed.
+
+The ticks, findings, notes, warnings and worst leg are those of the worst timing, which `--table`
+prints too. A start can fail if some timing with that start does, and a suggestion mends every timing.
+
+To keep together a movement that's in several files, give one of them the window, and give the others
+`moves_with`, which is that effect's number in the cue, from 1. Each is then delayed from its own
+`start_s` by as many ticks as that one is.
+
+A cue may have up to a million timings. The time taken grows with their number and with the length of
+the effects that move, so it's quicker to put a window on a short effect than on a long one. The
+touchdown, free to start anywhere in five minutes of turbulence, takes a few seconds. A million timings
+can take minutes.
+
 ## The files
 
 Units are millimeters, degrees and seconds. Use any right-handed axes, and the same ones throughout.
@@ -55,7 +98,8 @@ With x forward, y left and z up, as in example/, a positive pitch puts the nose 
 
 **The cue sheet** is JSON, as in [example/cues.json](example/cues.json). It lists `cues`, each with
 a `name` and its `effects`. An effect has a `file`, named from the sheet's folder, and may have a
-`start_s`. A cue and an effect may each have a `strength_percent`, a whole number from 1 to 100.
+`start_s`, and either a `latest_start_s` or a `moves_with`. A cue and an effect may each have a
+`strength_percent`, a whole number from 1 to 100.
 
 **An effect** is CSV, with a `time_s` column and any of `surge_mm`, `sway_mm`, `heave_mm` (along x, y
 and z), `roll_deg`, `pitch_deg` and `yaw_deg` (about them). Each is an offset from neutral.
@@ -86,8 +130,16 @@ effects' own strengths differ. Effects that overlap, or that meet in different p
 
 These are proved, for every platform and cue that the check finishes:
 
-- A cue passes exactly when every leg's readings are within all of its limits at every tick, and a
-  sheet passes exactly when all of its cues do.
+- A cue passes exactly when every leg's readings are within all of its limits at every tick of
+  every timing, and a sheet passes exactly when all of its cues do. A cue with no window has one timing.
+- Every combination of the windows' starts is a timing. In each, an effect is delayed as its window is,
+  the others stay put, and the handovers are those of the new starts. How many starts a window has, and
+  turning a delay into seconds, are only tested.
+- The timing that's shown fails if any does. Of the timings with its verdict, it's the first whose worst
+  leg has the largest share. The findings and the worst leg are that timing's. That the first is the one
+  with the earliest starts is only tested.
+- The count of failing timings is exact. A start is listed as one that can fail exactly when some timing
+  with that start fails, and consecutive ones are in one span.
 - Before tick 0 and after a cue's last tick, every leg stands still at its neutral length. Any
   platform file that's accepted has that inside each leg's limits, so a cue that passes is within
   them at the ticks that weren't checked too.
@@ -100,14 +152,14 @@ These are proved, for every platform and cue that the check finishes:
   handovers that the sheet has once it's written in.
 - Every failing tick of a leg and limit is in exactly one finding, consecutive ones are in the same
   finding, and no passing tick is in any.
-- A suggested strength passes at every tick, so the cue passes when it's checked again with it. No
-  higher whole percent below the present one does.
+- A suggested strength passes at every tick of every timing, so the cue passes when it's checked again
+  with it. No higher whole percent below the present one does.
 - If turning down a failing cue, or one of its effects, to some whole percent would mend it, there's
   a suggestion for that. The exception is an effect that plays alone, if the whole cue has one.
 - No leg uses a larger share of any limit than the worst leg does, and the value given is that leg's
   own. A leg that's within a limit never has a larger share than one that breaks a limit.
-- Once a sheet has been parsed, each of its cues and effects is loaded, with its start and strength.
-  That an effect gets the rows of the file that it names is only tested.
+- Once a sheet has been parsed, each of its cues and effects is loaded, with its start, its strength
+  and the window that delays it. That an effect gets the rows of the file that it names is only tested.
 
 The proofs start from the parsed files, and stop at the verdict, before it's put into words. They say
 nothing about movement between ticks. The rest is only tested:
@@ -120,11 +172,15 @@ nothing about movement between ticks. The rest is only tested:
 | The rounding to 0.001 | By cases worked out by hand |
 | A finding's peak, and the order of findings | Against the model, and by hand |
 | Which leg is the worst in a tie | By hand |
+| That a timing plays as if its starts were written in the sheet, and which is the worst in a tie | Against a model that writes out each timing of a generated cue, and by hand |
+| How many starts a window has, and the limit of a million timings | By hand, and through the whole program on generated sheets |
+| The time taken by a window in five minutes of turbulence | By a script, with a limit on CPU time |
 | The warning of an effect that moves only between ticks | On generated effects, and by hand |
 | The time taken by a cue with thousands of effects or handovers, or with many strengths to try | Against a quiet cue of the same length |
 | Reading the files, the report's text, `--table` and the exit codes | By running the whole program on generated files and comparing every line with the verdicts and readings, and by hand |
 | Refusing a mistake in a file | By hand, for each column of an effect and each limit, and for the other fields |
 
 These are checked at run time: that the files' numbers are in range, that an effect has at least two
-rows and rising times, and that a failing cue has a worst leg. The first two refuse the file. The last
-would stop the program with a panic, and no input is known to cause that.
+rows and rising times, that a failing cue has a worst leg, that every timing's starts are in range, and
+that no timing lasts longer than the one with the latest starts. The first two refuse the file. The
+others would stop the program with a panic, and no input is known to cause that.

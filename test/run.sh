@@ -26,6 +26,9 @@ expect_text out 'FAIL Rough landing'
 sed -n '/^    FAIL Rough landing/,/cues passed/{s/^    //;p;}' "$example/../README.md" > shown
 sed -n '/^FAIL Rough landing/,$p' out | diff shown -
 
+expect_exit 1 "$PROGRAM" "$example/platform.json" "$example/windows.json"
+sed -n '/^    FAIL Any landing/,/cue passed/{s/^    //;p;}' "$example/../README.md" | diff - out
+
 expect_exit 0 "$PROGRAM" "$example/platform.json" "$example/cues.json" --table Touchdown
 expect_text out '62,1.240000,'
 
