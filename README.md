@@ -173,7 +173,7 @@ nothing about movement between ticks. The rest is only tested:
 | A finding's peak, and the order of findings | Against the model, and by hand |
 | Which leg is the worst in a tie | By hand |
 | That a timing plays as if its starts were written in the sheet, and which is the worst in a tie | Against a model that writes out each timing of a generated cue, and by hand |
-| How many starts a window has, and the limit of a million timings | By hand, and through the whole program on generated sheets |
+| How many starts a window has, and the limit of a million timings | By hand, and the starts on generated sheets too |
 | The time taken by a window in five minutes of turbulence | By a script, with a limit on CPU time |
 | The warning of an effect that moves only between ticks | On generated effects, and by hand |
 | The time taken by a cue with thousands of effects or handovers, or with many strengths to try | Against a quiet cue of the same length |
