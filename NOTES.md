@@ -2,9 +2,10 @@
 
 ## Open questions about the spec
 
-- **Should a start be printed with more than three decimals where a tick needs them?** It has three, as
-  every time in a report does. At 60 Hz, a start of 71 ticks reads as 1.183 s, which is a slightly
-  different cue if it's copied into the sheet. Above 1,000 Hz, two starts can read the same.
+- **What should `--step` suggest when the rounded-down strength fails?** That can happen where effects
+  cancel each other: if an effect passes only from 51% to 70%, steps of 25 round it to 50%. The ticket
+  says to round down, but rule 4 comes first. So the suggestion is the next lower multiple that passes,
+  and it's left out if there's none. The report doesn't say that this happened.
 
 ## Rules that must always hold
 
@@ -24,6 +25,9 @@
 8. A timing is judged just as if its starts were written in the sheet, handovers included.
 9. A start is in a "Can fail" line exactly when some timing with that start fails. Consecutive ones
    make exactly one line.
+10. With a step, every suggested strength is a multiple of it.
+11. A step changes only the suggestions, and the line that says there are none. The rest of the report
+    and the exit code stay the same.
 
 ## Other rules
 
@@ -60,11 +64,12 @@
   It's refused too for a cue with over a million timings, or with a timing whose start couldn't be
   written in a sheet, being beyond a billion seconds.
 - There's a suggestion for the whole cue, and one for each effect that can mend it alone. Each is one
-  strength, and not a range.
+  strength, and not a range: the highest multiple of the step that's below the sheet's strength, is above
+  0% and passes. With no `--step`, the step is 1.
 - A cue's strength multiplies its effects' own. A suggestion replaces the strength in the sheet, has no
   safety margin, and says nothing about lower strengths, which can fail if effects cancel each other.
 - An effect that plays alone gets a suggestion of its own only if the whole cue has none, as can
-  happen when the sheet has already turned the cue down.
+  happen when the sheet has already turned the cue down, or when no step is low enough.
 - A cue's report has a note for each effect that begins or ends away from neutral, which means that
   some axis, as written, isn't 0 when rounded to 0.001. Notes come before warnings.
 - An effect can hand over to several, and several to one. A row gets no note if any of its handovers

@@ -73,6 +73,9 @@ prints:
 The ticks, findings, notes, warnings and worst leg are those of the worst timing, which `--table`
 prints too. A start can fail if some timing with that start does, and a suggestion mends every timing.
 
+A start is printed with three decimals, like every other time in a report, so one that's copied into the
+sheet may be a little off its tick. `--table` plays the worst timing exactly.
+
 To keep together a movement that's in several files, give one of them the window, and give the others
 `moves_with`, which is that effect's number in the cue, from 1. Each is then delayed from its own
 `start_s` by as many ticks as that one is.
