@@ -14,6 +14,9 @@ pub type Dial = whole_cue | layer(Size)
 
 pub data Suggestion { dial: Dial, strength: Percent }
 
+// The simulator's controls can only set a strength that's a multiple of this.
+pub type Step = Int where 1 <= it <= 50
+
 fn Dial.setting(self, cue: Cue) -> Percent {
   match self {
     :whole_cue => cue.strength
@@ -100,33 +103,36 @@ pub spec fn passes_at(platform: Platform, cue: Cue, dial: Dial, strength: Percen
   }
 }
 
-// Returns the highest strength below the dial's setting that passes.
+// Returns the highest multiple of the step below the dial's setting that passes.
 //
-// This tries each in turn, because a binary search would be wrong: a weaker cue can fail where a
-// stronger one passes, as when one effect cancels another. To keep that quick, each run starts at
-// the tick where the one before it failed, so all of them together only go around the cue a few
-// times. And the timings are only surveyed at a strength that mends the worst one found so far.
+// This tries each in turn, because a weaker cue can fail where a stronger one passes, as when one
+// effect cancels another. So a binary search would be wrong, and so would rounding down a strength
+// that passes. To keep that quick, each run starts at the tick where the one before it failed, so
+// all of them together only go around the cue a few times. And the timings are only surveyed at a
+// strength that mends the worst one found so far.
 fn highest_passing(
   platform: Platform,
   cue: Cue,
   dial: Dial,
   worst_tick: Int,
   worst_timing: Int,
+  step: Step,
 ) -> Percent? {
   require 0 <= worst_timing < timings.count(cue.windows)
 
   claim if result is some(found) {
-    found < dial.setting(cue) and passes_at(platform, cue, dial, found)
+    found < dial.setting(cue) and found % step == 0 and passes_at(platform, cue, dial, found)
   }
 
   claim every higher in (result else 0) + 1..dial.setting(cue) {
-    not passes_at(platform, cue, dial, higher)
+    if higher % step == 0 { not passes_at(platform, cue, dial, higher) }
   }
 
   var tick = worst_tick, timing = worst_timing
   for strength in reverse 1..dial.setting(cue) {
     invariant 0 <= timing < timings.count(cue.windows)
 
+    if strength % step != 0 { continue }
     weaker = dial.turned_to(strength, copy cue)  // The copy shares its effects.
     if next_failing_tick(platform, timed(weaker, timing, platform.tick_hz), tick) is some(failing) {
       prove not timing_passes(platform, weaker, timing)
@@ -177,6 +183,7 @@ pub fn suggest(
   cue: Cue,
   worst_tick: Int,
   worst_timing: Int = 0,
+  step: Step = 1,
 ) -> List<Suggestion> {
   require 0 <= worst_timing < timings.count(cue.windows)
 
@@ -184,28 +191,32 @@ pub fn suggest(
     each.strength < each.dial.setting(cue) and passes_at(platform, cue, each.dial, each.strength)
   }
 
+  claim every each in result { each.strength % step == 0 }
+
   claim every each in result {
     every higher in each.strength + 1..each.dial.setting(cue) {
-      not passes_at(platform, cue, each.dial, higher)
+      if higher % step == 0 { not passes_at(platform, cue, each.dial, higher) }
     }
   }
 
-  // If any lower strength of the whole cue passes, there's a suggestion for it.
+  // If the whole cue passes at any lower multiple of the step, there's a suggestion for it.
   claim every lower in 1..cue.strength {
-    if passes_at(platform, cue, :whole_cue, lower) { has_dial(result, :whole_cue) }
+    if lower % step == 0 and passes_at(platform, cue, :whole_cue, lower) {
+      has_dial(result, :whole_cue)
+    }
   }
 
   // The same goes for each effect, unless it plays alone and the whole cue has a suggestion.
   claim every at, layer in cue.layers {
     every lower in 1..layer.strength {
-      if passes_at(platform, cue, :layer(at), lower) {
+      if lower % step == 0 and passes_at(platform, cue, :layer(at), lower) {
         has_dial(result, :layer(at)) or (cue.layers.size == 1 and has_dial(result, :whole_cue))
       }
     }
   }
 
   var suggestions = List<Suggestion>()
-  if highest_passing(platform, cue, :whole_cue, worst_tick, worst_timing) is some(strength) {
+  if highest_passing(platform, cue, :whole_cue, worst_tick, worst_timing, step) is some(strength) {
     suggestions.push(Suggestion { dial: :whole_cue, strength })
 
     // Turning down a lone effect would be the same advice again.
@@ -222,7 +233,8 @@ pub fn suggest(
       continue
     }
 
-    if highest_passing(platform, cue, :layer(at), worst_tick, worst_timing) is some(strength) {
+    if highest_passing(platform, cue, :layer(at), worst_tick, worst_timing, step)
+        is some(strength) {
       suggestions.push(Suggestion { dial: :layer(at), strength })
     }
   }
