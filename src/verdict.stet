@@ -6,7 +6,7 @@ import ./limit { Limit, is_within }
 import ./motion
 import ./platform { LegIndex, Platform }
 import ./strain { Strain }
-import ./strength { Suggestion }
+import ./strength { Step, Suggestion }
 import ./survey { Survey }
 import ./timings { timed }
 
@@ -15,6 +15,7 @@ pub data Verdict {
   shown: Cue,       // This is the worst timing, which the findings and the worst leg are about.
   findings: List<Finding>,
   worst: Strain?,
+  step: Step,  // Each suggested strength is a multiple of this.
   suggestions: List<Suggestion>,
 }
 
@@ -28,7 +29,7 @@ spec fn has_no_fault(platform: Platform, cue: Cue) -> Bool {
   }
 }
 
-pub fn check(platform: Platform, cue: Cue) -> Verdict {
+pub fn check(platform: Platform, cue: Cue, step: Step = 1) -> Verdict {
   spec hz = platform.tick_hz
   claim identical(result.shown, survey.worst_case(platform, cue))
   claim identical(result.shown, timed(cue, result.survey?.worst_timing else 0, hz))
@@ -42,8 +43,13 @@ pub fn check(platform: Platform, cue: Cue) -> Verdict {
   claim identical(result.worst, strain.find_worst(platform, result.shown))
   claim result.passes()
     or (result.worst is some(worst_strain)
-      and result.suggestions
-        == strength.suggest(platform, cue, worst_strain.tick, result.survey?.worst_timing else 0))
+      and result.suggestions == strength.suggest(
+        platform,
+        cue,
+        worst_strain.tick,
+        result.survey?.worst_timing else 0,
+        step,
+      ))
 
   // A cue passes exactly when every leg is within all of its limits at every tick of every timing.
   claim result.passes() == every timing in 0..timings.count(cue.windows) {
@@ -52,8 +58,9 @@ pub fn check(platform: Platform, cue: Cue) -> Verdict {
 
   claim result.survey is not some(counted) or result.passes() == (counted.failed == 0)
 
+  claim result.step == step
   claim every each in result.suggestions {
-    strength.passes_at(platform, cue, each.dial, each.strength)
+    each.strength % step == 0 and strength.passes_at(platform, cue, each.dial, each.strength)
   }
 
   surveyed: Survey? = if cue.windows.is_empty() { none } else { survey.run(platform, cue) }
@@ -91,10 +98,10 @@ pub fn check(platform: Platform, cue: Cue) -> Verdict {
   var suggestions = List<Suggestion>()
   if not found.is_empty() {
     worst_tick = worst?.tick else panic("a leg that breaks a limit has left neutral")
-    suggestions = strength.suggest(platform, cue, worst_tick, worst_timing)
+    suggestions = strength.suggest(platform, cue, worst_tick, worst_timing, step)
   }
 
-  Verdict { survey: surveyed, shown, findings: found, worst, suggestions }
+  Verdict { survey: surveyed, shown, findings: found, worst, step, suggestions }
 }
 
 // The survey's test of a tick and the findings' are written apart.

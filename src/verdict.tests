@@ -3,6 +3,7 @@
 // reruns every strength, and calls none of the program's code.
 import vectors { vec3 }
 import extra/space
+import ./cue { Percent }
 import ./limit { Limit }
 import ./scenes { Joint, Rig, Scene, Script }
 
@@ -98,27 +99,35 @@ fn model_spans(all: [Series]) -> List<(Int, Limit, Int, Int)> {
   spans
 }
 
-fn Scene.model_suggestions(self, platform: Platform) -> List<Suggestion> {
+// Rounds the highest passing percent down to the step, and goes on down for as long as that fails.
+fn model_strength(setting: Percent, step: Step, passes: fn(Percent) -> Bool) -> Percent? {
+  var highest = try Percent.of(setting - 1)
+  while not passes(highest) { highest = try Percent.of(highest - 1) }
+
+  var rounded = try Percent.of(highest / step * step)
+  while not passes(rounded) { rounded = try Percent.of(rounded - step) }
+  rounded
+}
+
+fn Scene.model_suggestions(self, platform: Platform, step: Step) -> List<Suggestion> {
   var suggestions = List<Suggestion>()
   if @model_passes(platform) { return suggestions }
 
-  for strength in reverse 1..@strength {
-    if (Scene { ..self, strength }).model_passes(platform) {
-      suggestions.push(Suggestion { dial: :whole_cue, strength })
-      break
-    }
-  }
+  whole = model_strength(@strength, step, strength => {
+    (Scene { ..self, strength }).model_passes(platform)
+  })
+
+  if whole is some(strength) { suggestions.push(Suggestion { dial: :whole_cue, strength }) }
 
   if @scripts.size == 1 and not suggestions.is_empty() { return suggestions }
   for at, script in @scripts {
     var weaker = copy self
-    for strength in reverse 1..script.strength {
+    own = model_strength(script.strength, step, strength => {
       weaker.scripts[at].strength = strength
-      if weaker.model_passes(platform) {
-        suggestions.push(Suggestion { dial: :layer(at), strength })
-        break
-      }
-    }
+      weaker.model_passes(platform)
+    })
+
+    if own is some(strength) { suggestions.push(Suggestion { dial: :layer(at), strength }) }
   }
 
   suggestions
@@ -151,8 +160,10 @@ test "the findings and the worst leg match the model's" (rig: Rig, drawn: Scene,
   }
 }
 
-test "the suggestions match the model's" (rig: Rig, drawn: Scene, joint: Joint) {
+test "the suggestions match the model's" (rig: Rig, drawn: Scene, joint: Joint, coarse: Step) {
   set_time_limit(120s)
   (platform, scene) = (rig.platform(), each(drawn, drawn.joined(joint)))
-  expect check(platform, scene.cue(rig.rate)).suggestions == scene.model_suggestions(platform)
+  step = each(1, coarse)
+  expect check(platform, scene.cue(rig.rate), step).suggestions
+    == scene.model_suggestions(platform, step)
 }

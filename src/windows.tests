@@ -6,7 +6,7 @@ import ./handover
 import ./platform { Platform }
 import ./scenes { Joint, Plan, Rate, Rig }
 import ./strain
-import ./strength { Dial, Suggestion }
+import ./strength { Dial, Step, Suggestion }
 import ./verdict
 
 // Has each window's delay in each timing, in the order that settles a tie.
@@ -31,10 +31,11 @@ fn Plan.written_out(self, choice: [Int], rate: Rate) -> Cue {
 
 fn is_sound(platform: Platform, cue: Cue) -> Bool { findings.find(platform, cue).is_empty() }
 
-fn Plan.highest_passing(self, rig: Rig, dial: Dial) -> Suggestion? {
+fn Plan.highest_passing(self, rig: Rig, dial: Dial, step: Step = 1) -> Suggestion? {
   cues = @choices().map(choice => @written_out(choice, rig.rate))
   setting = if dial is :layer(at) { @scene.scripts[at].strength } else { @scene.strength }
-  for strength in reverse 1..setting {
+  for steps in reverse 1..=(setting - 1) / step {
+    strength = steps * step
     if cues.all(cue => is_sound(rig.platform(), dial.turned_to(strength, copy cue))) {
       return Suggestion { dial, strength }
     }
@@ -83,17 +84,18 @@ test "the verdict, the worst timing and the failing starts match the model's" (
   }
 }
 
-test "the suggestions match the model's" (rig: Rig, drawn: Plan, joint: Joint) {
+test "the suggestions match the model's" (rig: Rig, drawn: Plan, joint: Joint, coarse: Step) {
   set_time_limit(120s)
   (platform, plan) = (rig.platform(), variant_of(drawn, joint, rig))
-  outcome = verdict.check(platform, plan.cue(rig.rate))
+  step = each(1, coarse)
+  outcome = verdict.check(platform, plan.cue(rig.rate), step)
 
   var expected = List<Suggestion>()
   if not plan.choices().all(choice => is_sound(platform, plan.written_out(choice, rig.rate))) {
-    if plan.highest_passing(rig, :whole_cue) is some(found) { expected.push(found) }
+    if plan.highest_passing(rig, :whole_cue, step) is some(found) { expected.push(found) }
     if plan.scene.scripts.size > 1 or expected.is_empty() {
       for at in 0..plan.scene.scripts.size {
-        if plan.highest_passing(rig, :layer(at)) is some(found) { expected.push(found) }
+        if plan.highest_passing(rig, :layer(at), step) is some(found) { expected.push(found) }
       }
     }
   }
