@@ -66,6 +66,7 @@
 - There's a suggestion for the whole cue, and one for each effect that can mend it alone. Each is one
   strength, and not a range: the highest multiple of the step that's below the sheet's strength, is above
   0% and passes. With no `--step`, the step is 1.
+- If `--step` is given twice, only the last one is read, as with `--table`.
 - A cue's strength multiplies its effects' own. A suggestion replaces the strength in the sheet, has no
   safety margin, and says nothing about lower strengths, which can fail if effects cancel each other.
 - An effect that plays alone gets a suggestion of its own only if the whole cue has none, as can

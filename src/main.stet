@@ -7,6 +7,7 @@ import ./cue { Cue }
 import ./files { BadInput }
 import ./platform { Platform }
 import ./report
+import ./strength { Step }
 import ./survey
 import ./tick_table
 import ./verdict
@@ -16,10 +17,11 @@ data Options {
   platform: cli.File,  // the joints and limits, as JSON
   sheet: cli.File,     // which effects play together, as JSON
   table: Text?,        // instead, print this cue's readings at every tick as CSV
+  step: Step = 1,      // round suggested strengths down to a multiple of N
 }
 
 Options is cli.Cli {
-  platform as "PLATFORM", sheet as "CUES", table as "--table NAME"
+  platform as "PLATFORM", sheet as "CUES", table as "--table NAME", step as "--step N"
 }
 
 table Exit    | code: u8 {
@@ -36,10 +38,10 @@ fn load_cues(platform: Platform) -> List<Cue> {
 
 fn print(text: Str) { io.with_stdout(add => add(text)) }
 
-fn check_cues(platform: Platform, cues: [Cue]) -> Exit {
+fn check_cues(platform: Platform, cues: [Cue], step: Step) -> Exit {
   claim if succeeds {
     result
-      == if every cue in cues { verdict.check(platform, cue).passes() } {
+      == if every cue in cues { verdict.check(platform, cue, step).passes() } {
         Exit.passed
       } else {
         Exit.failed
@@ -49,9 +51,9 @@ fn check_cues(platform: Platform, cues: [Cue]) -> Exit {
   var passed = 0
   for at, cue in cues {
     invariant (passed == at)
-      == every earlier in cues[..at] { verdict.check(platform, earlier).passes() }
+      == every earlier in cues[..at] { verdict.check(platform, earlier, step).passes() }
 
-    outcome = verdict.check(platform, cue)
+    outcome = verdict.check(platform, cue, step)
     if outcome.passes() { passed += 1 }
     print("{report.describe(platform, cue, outcome)}\n")
   }
@@ -64,7 +66,7 @@ fn check_cues(platform: Platform, cues: [Cue]) -> Exit {
 fn run(options: Options) -> Exit {
   platform = files.load_platform(options.platform.path())
   cues = load_cues(platform)
-  name = options.table else return check_cues(platform, cues)
+  name = options.table else return check_cues(platform, cues, options.step)
 
   cue = cues.first_where(each => each.name == name)
     else fail BadInput { message: "{options.sheet.text()}: no cue is named \"{name}\"" }

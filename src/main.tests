@@ -103,6 +103,33 @@ test "the report says when no strength helps" with scenarios {
   })
 }
 
+test "a step that isn't a whole number from 1 to 50 is refused" with scenarios {
+  step = each("0", "51", "-5", "2.5", "5%", "five", "''", "", "18446744073709551621")
+  with_cues(bump, () => {
+    result = run_on_cues("{each("", "--table Bump")} --step {step}")
+    expect result.exit_code == 2 and result.stdout == "" and result.stderr.contains("--step")
+  })
+}
+
+test "a strength that would fail once it's rounded down to the step isn't suggested"
+    with scenarios {
+  // The rise has to cancel the fall, which it does from 51% to 70%. The whole cue passes at 25%.
+  opposed = `{"name": "Opposed", "effects": [{"file": "fall.csv"}, {"file": "rise.csv"}]}`
+  (step, last_line) = each(
+    (20, "Passes if only effect 2 (rise.csv) is turned down to 60%."),
+    (25, "Passes if the whole cue is turned down to 25%."),
+    (50, "No lower strength passes, in steps of 50%."),
+  )
+
+  with_cues(opposed, () => {
+    write_file("show/fall.csv", "time_s,heave_mm\n0,0\n4,-601\n8,0\n")
+    write_file("show/rise.csv", "time_s,heave_mm\n0,0\n4,1000\n8,0\n")
+    result = run_on_cues("--step {step}")
+    expect result.exit_code == 1
+    expect result.stdout.ends_with("  {last_line}\n\n0 of 1 cue passed.\n")
+  })
+}
+
 test "a failing cue's report points out an effect that jumps" with scenarios {
   (rows, note) = each(
     ("0,30\n1,0", "begins away from neutral, so it jumps at 2.000 s."),

@@ -28,7 +28,11 @@ pub fn describe(platform: Platform, cue: Cue, verdict: Verdict) -> Text {
   text.add(worst)
   if verdict.survey is some(survey) { text.add(indented(failing_starts(platform, cue, survey))) }
   for suggestion in verdict.suggestions { text.add("  {describe_suggestion(cue, suggestion)}\n") }
-  if verdict.suggestions.is_empty() { text.add("  No lower strength passes, down to 1%.\n") }
+  if verdict.suggestions.is_empty() {
+    tried = if verdict.step == 1 { "down to 1%" } else { "in steps of {verdict.step}%" }
+    text.add("  No lower strength passes, {tried}.\n")
+  }
+
   text
 }
 

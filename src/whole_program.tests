@@ -12,6 +12,7 @@ import ./platform { Limits, Platform }
 import ./pose { Point }
 import ./report
 import ./scenes { Plan, Rate, Rig, Scene }
+import ./strength { Step }
 import ./tick_table
 import ./verdict { Verdict }
 
@@ -135,9 +136,9 @@ fn expected_warnings(at: Int, cue: Cue, rate: Rate) -> List<Text> {
   warnings
 }
 
-fn expected_report(rig: Rig, at: Int, scene: Scene) -> List<Text> {
+fn expected_report(rig: Rig, at: Int, scene: Scene, step: Step) -> List<Text> {
   (platform, cue) = (rig.platform(), scene.cue(rig.rate))
-  outcome = verdict.check(platform, cue)
+  outcome = verdict.check(platform, cue, step)
   ticks = "{cue.tick_count(platform.tick_hz)} ticks"
   remarks = expected_notes(at, scene, cue) + expected_warnings(at, cue, rig.rate)
   if outcome.findings.is_empty() {
@@ -162,22 +163,29 @@ fn expected_report(rig: Rig, at: Int, scene: Scene) -> List<Text> {
     lines.push("Passes if {subject} is turned down to {suggestion.strength}%.")
   }
 
-  if outcome.suggestions.is_empty() { lines.push("No lower strength passes, down to 1%.") }
+  if outcome.suggestions.is_empty() {
+    lines.push(match step {
+      1 => "No lower strength passes, down to 1%."
+      else => "No lower strength passes, in steps of {step}%."
+    })
+  }
+
   lines + [""]
 }
 
-test "the report and the exit code give each cue's verdict" (rig: Rig, scenes: Scenes)
+test "the report and the exit code give each cue's verdict" (rig: Rig, scenes: Scenes, coarse: Step)
     with scenarios {
   set_time_limit(120s)
+  (step, option) = each((1, ""), (coarse, "--step {coarse}"))
   var expected = List<Text>()
-  for at, scene in scenes { expected += expected_report(rig, at, scene) }
+  for at, scene in scenes { expected += expected_report(rig, at, scene, step) }
   passed = expected.count(line => line.starts_with("PASS"))
   expected.push("{passed} of {scenes.size.with_noun("cue", "cues")} passed.")
 
   scenarios.run(main.main, autostart: false, () => {
     write_platform(rig.platform())
     write_cues(scenes, rig.rate)
-    result = run_command("rig.json cues.json")
+    result = run_command("rig.json cues.json {option}")
 
     // The columns' padding is tested in report.tests.
     expect result.stdout.lines().map(line => line.words().list().join(" ")) == expected
@@ -248,5 +256,43 @@ test "the report and the table go by the windows in the sheet" (rig: Rig, plan: 
     expect result.stdout.starts_with("{report.describe(platform, cue, outcome)}\n")
     expect result.exit_code == if outcome.passes() { 0 } else { 1 }
     expect run_command("rig.json cues.json --table {cue.name}").stdout.bytes == table
+  })
+}
+
+fn without_suggestions(result: CommandResult) -> CommandResult {
+  kept = result.stdout.lines().filter(line => {
+    not line.starts_with("  Passes if ") and not line.starts_with("  No lower strength passes")
+  })
+
+  CommandResult { ..result, stdout: kept.join("\n") }
+}
+
+test "a step changes only the suggestions, and makes each a multiple of it" (
+  rig: Rig,
+  plan: Plan,
+  step: Step,
+) with scenarios {
+  set_time_limit(120s)
+  scenarios.run(main.main, autostart: false, () => {
+    write_platform(rig.platform())
+    write_cues(
+      [plan.scene],
+      rig.rate,
+      List.filled_by(plan.scene.scripts.size, at => window_fields(plan, at, rig.rate)),
+    )
+
+    plain = run_command("rig.json cues.json")
+    stepped = run_command("rig.json cues.json --step {step}")
+    expect run_command("rig.json cues.json --step 1") == plain
+    expect without_suggestions(stepped) == without_suggestions(plain)
+    for line in stepped.stdout.lines() {
+      (_, some(ending)) = line.cut_text("turned down to ") else continue
+      expect ending.trim_suffix("%.").to_int() is some(percent)
+        and percent > 0
+        and percent % step == 0
+    }
+
+    table = "rig.json cues.json --table {cue_name(0)}"
+    expect run_command("{table} --step {step}") == run_command(table)
   })
 }
