@@ -166,13 +166,25 @@ pub proof fn no_timing_is_worse(
   }
 }
 
+// Nothing but the suggestions depends on the step. So what's proved above holds for any step.
+pub proof fn a_step_changes_only_suggestions(platform: Platform, cue: Cue, step: Step) {
+  claim if check(platform, cue) returns plain and check(platform, cue, step) returns stepped {
+    identical(stepped, Verdict { ..plain, step, suggestions: stepped.suggestions })
+  }
+}
+
 // Someone who takes a suggestion, and checks the cue again, gets a pass.
-pub proof fn a_suggestion_passes_when_taken(platform: Platform, cue: Cue, taken: Suggestion) {
-  claim if check(platform, cue) returns verdict and verdict.suggestions.has(taken) {
+pub proof fn a_suggestion_passes_when_taken(
+  platform: Platform,
+  cue: Cue,
+  step: Step,
+  taken: Suggestion,
+) {
+  claim if check(platform, cue, step) returns verdict and verdict.suggestions.has(taken) {
     if check(platform, taken.dial.turned_to(taken.strength, cue)) returns rerun { rerun.passes() }
   }
 
-  if check(platform, cue) returns verdict and verdict.suggestions.has(taken) {
+  if check(platform, cue, step) returns verdict and verdict.suggestions.has(taken) {
     // The search's test of a tick and the check's are written apart, and this shows that they
     // agree.
     turned = taken.dial.turned_to(taken.strength, cue)
