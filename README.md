@@ -39,6 +39,26 @@ The exit code is 0 if every cue passes or a table was printed, 1 if a cue fails,
 the arguments or a file, and 3 if the output couldn't be written. A closed pipe, as after `| head`,
 ends it with 141.
 
+## Strengths in steps
+
+If the simulator's controls only set a strength in steps, add `--step N`, with a whole number from 1 to
+50. Each suggestion is then rounded down to a multiple of N.
+
+    tmp/cuecheck example/platform.json example/cues.json --step 5
+
+gives the rough landing these:
+
+      Passes if the whole cue is turned down to 90%.
+      Passes if only effect 1 (effects/turbulence.csv) is turned down to 75%.
+      Passes if only effect 2 (effects/touchdown.csv) is turned down to 80%.
+
+The rounded strength is checked too. If it fails, as it can where effects cancel each other, you get the
+next lower multiple that passes. A suggestion that comes to 0% is left out, and a failing cue with none
+left ends with `No lower strength passes, in steps of 5%.`
+
+The rest of the report, the exit code and `--table` stay the same, and `--step 1` changes nothing.
+Strengths in the sheet are checked as written, and needn't be multiples of N.
+
 ## An effect that can start at any moment
 
 That landing was checked with the touchdown at 1.9 s. If it can come at any time, give it a *window*,
@@ -156,9 +176,12 @@ These are proved, for every platform and cue that the check finishes:
 - Every failing tick of a leg and limit is in exactly one finding, consecutive ones are in the same
   finding, and no passing tick is in any.
 - A suggested strength passes at every tick of every timing, so the cue passes when it's checked again
-  with it. No higher whole percent below the present one does.
-- If turning down a failing cue, or one of its effects, to some whole percent would mend it, there's
-  a suggestion for that. The exception is an effect that plays alone, if the whole cue has one.
+  with it. It's a multiple of the step, which is 1 with no `--step`, and no higher multiple below the
+  present strength passes.
+- If turning down a failing cue, or one of its effects, to some multiple of the step would mend it,
+  there's a suggestion for that. The exception is an effect that plays alone, if the whole cue has one.
+- A step changes only the suggestions. Whether a cue passes, its timings, its findings and its worst leg
+  are the same as with none. That the rest of the report's text stays the same is only tested.
 - No leg uses a larger share of any limit than the worst leg does, and the value given is that leg's
   own. A leg that's within a limit never has a larger share than one that breaks a limit.
 - Once a sheet has been parsed, each of its cues and effects is loaded, with its start, its strength
@@ -181,6 +204,7 @@ nothing about movement between ticks. The rest is only tested:
 | The warning of an effect that moves only between ticks | On generated effects, and by hand |
 | The time taken by a cue with thousands of effects or handovers, or with many strengths to try | Against a quiet cue of the same length |
 | Reading the files, the report's text, `--table` and the exit codes | By running the whole program on generated files and comparing every line with the verdicts and readings, and by hand |
+| That `--step` reaches the search and changes no other line, and refusing a wrong one | By running the whole program on generated files with and without it, and by hand |
 | Refusing a mistake in a file | By hand, for each column of an effect and each limit, and for the other fields |
 
 These are checked at run time: that the files' numbers are in range, that an effect has at least two

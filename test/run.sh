@@ -26,6 +26,10 @@ expect_text out 'FAIL Rough landing'
 sed -n '/^    FAIL Rough landing/,/cues passed/{s/^    //;p;}' "$example/../README.md" > shown
 sed -n '/^FAIL Rough landing/,$p' out | diff shown -
 
+expect_exit 1 "$PROGRAM" "$example/platform.json" "$example/cues.json" --step 5
+sed -n '/^## Strengths in steps/,/^## An effect/s/^    \(  Passes\)/\1/p' "$example/../README.md" > shown
+grep 'Passes if' out | diff shown -
+
 expect_exit 1 "$PROGRAM" "$example/platform.json" "$example/windows.json"
 sed -n '/^    FAIL Any landing/,/cue passed/{s/^    //;p;}' "$example/../README.md" | diff - out
 

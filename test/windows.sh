@@ -16,12 +16,12 @@ awk -F, 'NR <= 2 { print; next } { rows[NR] = $0; last = NR }
     }
   }' turbulence.csv > long.csv
 
-# Takes the turbulence's entries in the sheet, the cue's strength and the exit code.
+# Takes the turbulence's entries in the sheet, the cue's strength, the exit code and any step.
 check() {
   touchdown='{"file": "touchdown.csv", "latest_start_s": 300}'
   echo '{"cues": [{"name": "Long", "strength_percent": '"$2"', "effects": ['"$1, $touchdown"']}]}' > cues.json
   code=0
-  (ulimit -t 40; exec "$PROGRAM" platform.json cues.json) > out || code=$?
+  (ulimit -t 40; exec "$PROGRAM" platform.json cues.json ${4:+--step "$4"}) > out || code=$?
   [ "$code" = "$3" ] || { echo "at $2%, expected exit code $3 within 40 s, but got $code"; exit 1; }
 }
 
@@ -42,3 +42,7 @@ for turbulence in '{"file": "long.csv"}' "$laps"; do
   expect_line '(touchdown.csv) is turned down to 66%.'
   check "$turbulence" 81 0
 done
+
+check '{"file": "long.csv"}' 100 1 5
+expect_line 'Passes if the whole cue is turned down to 80%.'
+expect_line '(touchdown.csv) is turned down to 65%.'
