@@ -151,44 +151,54 @@ effects' own strengths differ. Effects that overlap, or that meet in different p
 
 ## What's proved and what's tested
 
-These are proved, for every platform and cue that the check finishes:
+The proofs cover what's decided from the legs' *readings*, which are their lengths, speeds and
+accelerations at each tick. The arithmetic that gives those readings is only tested, and so are reading
+the files and printing the report. Nothing is proved or checked about movement between ticks.
 
-- A cue passes exactly when every leg's readings are within all of its limits at every tick of
-  every timing, and a sheet passes exactly when all of its cues do. A cue with no window has one timing.
-- Every combination of the windows' starts is a timing. In each, an effect is delayed as its window is,
-  the others stay put, and the handovers are those of the new starts. How many starts a window has, and
-  turning a delay into seconds, are only tested.
-- The timing that's shown fails if any does. Of the timings with its verdict, it's the first whose worst
-  leg has the largest share. The findings and the worst leg are that timing's. That the first is the one
-  with the earliest starts is only tested.
-- The count of failing timings is exact. A start is listed as one that can fail exactly when some timing
-  with that start fails, and consecutive ones are in one span.
-- Before tick 0 and after a cue's last tick, every leg stands still at its neutral length. Any
-  platform file that's accepted has that inside each leg's limits, so a cue that passes is within
-  them at the ticks that weren't checked too.
-- The pose at a tick is the sum of the effects' poses, at the cue's strength, and the legs are measured
-  from that pose.
-- In a cue as it's loaded, an effect adds nothing at a tick where one that it hands over to would
-  play, and at any other tick it adds all that it would alone. No tick falls between the two. This is
-  for cues of up to a trillion ticks. Whether two given effects make a handover is only tested.
-- Changing a strength doesn't change which effects give up a tick, so a suggestion was tried with the
-  handovers that the sheet has once it's written in.
+These are proved, whenever the files are accepted and the check finishes.
+
+**Passing and failing**
+
+- No cue or effect of the sheet is left out, and each keeps its start, its strength and its window. That
+  an effect gets the rows of the file that it names is only tested.
+- A cue passes exactly when every leg is within all of its limits at every tick of every timing. A cue
+  with no window has one timing. A sheet passes exactly when all of its cues do.
+- Before and after a cue, every leg stands still at its neutral length, which is within its limits.
+- Effects that play together are added, and scaled by the cue's strength, before the legs are measured.
+- At a handover, no tick is skipped, and a tick that both effects would play gets only the later one. The
+  earlier one plays all of its other ticks. This is for cues of up to a trillion ticks. Whether two
+  effects make a handover is only tested.
+
+**Findings and the worst leg**
+
 - Every failing tick of a leg and limit is in exactly one finding, consecutive ones are in the same
   finding, and no passing tick is in any.
-- A suggested strength passes at every tick of every timing, so the cue passes when it's checked again
-  with it. It's a multiple of the step, which is 1 with no `--step`, and no higher multiple below the
-  present strength passes.
-- If turning down a failing cue, or one of its effects, to some multiple of the step would mend it,
-  there's a suggestion for that. The exception is an effect that plays alone, if the whole cue has one.
-- A step changes only the suggestions. Whether a cue passes, its timings, its findings and its worst leg
-  are the same as with none. That the rest of the report's text stays the same is only tested.
 - No leg uses a larger share of any limit than the worst leg does, and the value given is that leg's
   own. A leg that's within a limit never has a larger share than one that breaks a limit.
-- Once a sheet has been parsed, each of its cues and effects is loaded, with its start, its strength
-  and the window that delays it. That an effect gets the rows of the file that it names is only tested.
 
-The proofs start from the parsed files, and stop at the verdict, before it's put into words. They say
-nothing about movement between ticks. The rest is only tested:
+**Windows**
+
+- Every combination of the windows' starts is checked. In each, an effect is delayed along with its
+  window, the others stay put, and handovers go by the new starts. How many starts a window has, and
+  their times in seconds, are only tested.
+- The findings and the worst leg are those of the worst timing. That's the failing timing whose worst leg
+  has the largest share or, if none fails, the passing one that does.
+- The count of failing timings is exact. A start is listed as one that can fail exactly when some timing
+  with that start fails, and consecutive ones are listed together.
+
+**Suggestions**
+
+- If you take any one suggestion and check the cue again, it passes, in every timing and with the same
+  handovers.
+- A suggestion is the highest multiple of the step that's below the present strength and passes. With no
+  `--step`, the step is 1.
+- If there's such a strength for a failing cue, or for one of its effects, it's suggested. The exception
+  is an effect that plays alone, if the whole cue has a suggestion. Only one strength is changed at a
+  time, so a cue with no suggestion may still pass if you lower two.
+- A step changes only the suggestions, and not whether a cue passes, its timings, its findings or its
+  worst leg.
+
+The rest is only tested:
 
 | What | How it's tested |
 |-|-|
@@ -202,12 +212,12 @@ nothing about movement between ticks. The rest is only tested:
 | How many starts a window has, and the limit of a million timings | By hand, and the starts on generated sheets too |
 | The time taken by a window in five minutes of turbulence | By a script, with a limit on CPU time |
 | The warning of an effect that moves only between ticks | On generated effects, and by hand |
-| The time taken by a cue with thousands of effects or handovers, or with many strengths to try | Against a quiet cue of the same length |
+| The time taken by a cue with no window and thousands of effects or handovers, or many strengths to try | Against a quiet cue of the same length |
 | Reading the files, the report's text, `--table` and the exit codes | By running the whole program on generated files and comparing every line with the verdicts and readings, and by hand |
 | That `--step` reaches the search and changes no other line, and refusing a wrong one | By running the whole program on generated files with and without it, and by hand |
 | Refusing a mistake in a file | By hand, for each column of an effect and each limit, and for the other fields |
 
-These are checked at run time: that the files' numbers are in range, that an effect has at least two
-rows and rising times, that a failing cue has a worst leg, that every timing's starts are in range, and
-that no timing lasts longer than the one with the latest starts. The first two refuse the file. The
-others would stop the program with a panic, and no input is known to cause that.
+A file is refused at run time if a number is out of range, or if an effect has fewer than two rows or
+times that don't rise. Three more things are checked at run time, and not proved: that a failing cue has
+a worst leg, that every timing's starts are in range, and that no timing lasts longer than the one with
+the latest starts. If one were false, the program would stop with a panic. No input is known to do that.
