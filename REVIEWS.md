@@ -60,3 +60,69 @@ were seen on the example's platform, at 50 Hz.
 - The last line groups only one of its numbers: `20000 of 20,000 cues passed.`
 - A `start_s` of a billion is accepted, and every tick before it is checked, with no sign of progress. It
   was stopped after 20 s. A start of one day takes 3 s.
+
+## 2027-01-07, at 8756ccc
+
+This one looked where the review above didn't. It found no wrong verdict or panic, and one bug: a
+warning that goes missing. The program hasn't changed, so the bug above is still open.
+
+### What was tried
+
+- 1,200 random cues against a separate model with exact times, at 59.94 to 2,000 Hz, on lopsided
+  platforms, with up to four windows, and with rows and starts just inside and outside a thousandth of a
+  tick. Exit codes, counts of ticks and timings, notes, worst shares and 140 suggestions matched. Six
+  cues differed until the model took the program's extra 0.00000001 of a tick for floating-point error.
+- Ties between timings, and a leg exactly at its limit, in windows of up to 990,000 starts. Rounding
+  changed no verdict and broke no tie.
+- About 30 odd paths (`..` through a linked folder, names that aren't UTF-8, `-`, `~`), and about 75 odd
+  files, cue names and options (a file joined to itself, mixed line ends, columns that repeat once
+  trimmed, names that look like options or report lines). Each was read correctly or refused.
+- The time taken by suggestions, in swelling, fading and many-file turbulence (2 to 10 s), by 1.2 million
+  findings (4 s), and by a million timings of the example's three effects (9 minutes).
+
+### Bug: a jolt between two ticks gets no warning if its times have five or six decimals
+
+**Input.** The example's platform with `tick_hz` 60, and a cue of just this effect, which is one tick long:
+
+    time_s,heave_mm
+    0,0
+    0.008333,900
+    0.016667,0
+
+**The right answer.** It passes, with `Warning: effect 1 (…) moves only between ticks, so it wasn't
+checked.` README.md says that five decimals put a first or last row on its tick at this rate, and rule 7
+of NOTES.md says that such a row is checked at that tick. So the effect is at neutral at ticks 0 and 1,
+and both files promise the warning, which is the only sign that the 900 mm was never checked.
+
+**What it did.** It gave no warning, and exit code 0:
+
+    PASS c: 4 ticks
+      Worst leg: 1, at 3.6% of its acceleration limit (217.947 mm/s^2 at 0.033 s).
+
+It depends on which way a time was rounded. The rows `0.03333,0`, `0.04167,900` and `0.05,0` get no
+warning either, nor does a 20 mm bump at those times. Both get it if the first time is `0.03334`, or if
+the times have eight decimals.
+
+Rows in the middle of a file do the same, though no rule puts those on a tick. A second of 30 Hz shake
+(0, 20, 0 and -20 mm, at 120 rows a second) is warned of with eight decimals. With six, which is what
+`--table` prints, it passes at 0.0% of a limit with no warning.
+
+### For the owner to decide
+
+These follow README.md or NOTES.md, but each could hurt a user. They're on the example's platform.
+
+1. **A window can pass though a start inside it fails.** If `start_s` is between ticks, then so is every
+   start that's tried, and that softens an effect's corners. The heave rows `0,0`, `0.1,10` and `0.2,0`,
+   free to start from 0.01 s to 4 s, pass all 200 timings at 70.2% of a limit. Started at 1 s they fail,
+   at 140%, and a window from 0 s fails all 201. Should a window that begins between ticks be warned of?
+2. **A jump gets no note unless it's in the worst timing.** Take the heave rows `0,0`, `1,60` and `2,1`,
+   and a second effect of `0,1` and `1,0` that can start from 2 s to 3 s. Only the first of the 51 timings
+   is a handover, and the cue passes with no note. A fixed start of 2.5 s gets two.
+
+### Small things
+
+- A cue with tens of thousands of effects and no window is much slower if it fails. With the short bumps
+  of the review above, 18,000 took 0.8 s, or 6 s with one bad bump added. 72,000 took 5 s, or 91 s. That's
+  four hours of bumps, so it isn't counted as a bug.
+- README.md's "a few seconds" for a touchdown anywhere in five minutes of turbulence holds at 50 Hz, which
+  it doesn't say. At 1,000 Hz, a window of only 30 s took 108 s.
