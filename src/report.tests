@@ -164,3 +164,72 @@ test "a report warns of an effect exactly when it moves and no tick shows it" (
   expect report.count("Warning:") == warnings
   expect report.count("Warning: effect 2 (shake.csv) moves only between ticks") == warnings
 }
+
+// Times here are in fifths of a tick, and rows are an odd number of them apart, so that no pose at
+// a tick is a tie in the rounding. Offsets are in thousandths, and close to multiples of half of
+// what an axis may stray by.
+type Fifths = Int where 0 <= it <= 14
+type Small = Int where -3 <= it <= 3
+type Pause = Int where 0 <= it <= 3
+type Axis = Int where 0 <= it < 6
+data Row { pause: Pause, halves: Small, nudge: Small }
+data Trace { start: Fifths, axis: Axis, rows: List<Row> } where 2 <= rows.size <= 8
+
+fn Trace.margin(self) -> Int {
+  if @axis < 3 { 1000 } else { 100 }
+}
+
+fn Trace.time(self, row: Int) -> Int { @rows[..=row].sum(each => 2 * each.pause + 1) }
+fn Trace.offset(self, row: Int) -> Int { @rows[row].halves * @margin() / 2 + @rows[row].nudge }
+
+// This is 105 times the offset, which makes it a whole number.
+fn Trace.at_tick(self, tick: Int) -> Int {
+  time = (5 * tick - @start).clamp(@time(0), @time(@rows.size - 1))
+  var next = 1
+  while @time(next) < time { next += 1 }
+  (from, to) = (@time(next - 1), @time(next))
+  105 * (@offset(next - 1) * (to - time) + @offset(next) * (time - from)) / (to - from)
+}
+
+// Returns the time in the cue of the first row that's too far beyond the ticks around it.
+fn Trace.first_stray(self) -> Int? {
+  for row in 0..@rows.size {
+    time = @start + @time(row)
+    (before, after) = (@at_tick(time / 5), @at_tick(time.ceil_div(5)))
+    beyond = max(105 * @offset(row) - max(before, after), min(before, after) - 105 * @offset(row))
+    if 2 * beyond > 105 * (2 * @margin() + 1) { return time }
+  }
+
+  none
+}
+
+// The other axis that's named moves too, but in a straight line.
+fn Trace.csv(self) -> Text {
+  axes = ["surge_mm", "sway_mm", "heave_mm", "roll_deg", "pitch_deg", "yaw_deg"]
+  var csv = "time_s,{axes[@axis]},{axes[(@axis + each(1, 3)) % 6]}"
+  for row in 0..@rows.size {
+    csv.add("\n{F64(@time(row)) / 50.0},{F64(@offset(row)) / 1000.0},{F64(@time(row)) / 10.0}")
+  }
+
+  csv
+}
+
+test "a report warns of an effect exactly when a row is too far beyond the ticks around it" (
+  trace: Trace,
+  strength: Percent,
+) {
+  layer = Layer { ..layer_of(trace.csv()), start: F64(trace.start) / 50.0, strength }
+  cue = with_windows([(heave_layer([0, 0, 0, 0, 0, each(7, 200), 0]), 0), (layer, each(0, 4))])
+  outcome = verdict.check(upright_platform(), Cue { ..cue, strength })
+  report = describe(upright_platform(), cue, outcome)
+
+  time = trace.first_stray()
+  is_unseen = report.contains("moves only between ticks")
+  expect report.count("goes further") == if time is none or is_unseen { 0 } else { 1 }
+  if time is some(fifths) and not is_unseen {
+    when = (F64(fifths + 5 * (outcome.survey?.worst_timing else 0)) / 50.0).to_fixed(3)
+    expect report.contains(
+      "  Warning: effect 2 (effect) goes further between ticks than was checked, first at {when} s.\n"
+    )
+  }
+}
