@@ -28,6 +28,9 @@
 10. With a step, every suggested strength is a multiple of it.
 11. A step changes only the suggestions, and the line that says there are none. The rest of the report
     and the exit code stay the same.
+12. An effect with a row more than 1 mm or 0.1 degree beyond its poses at the ticks around it is always
+    warned of.
+13. A warning changes no verdict, suggestion or exit code.
 
 ## Other rules
 
@@ -39,12 +42,13 @@
   in that order, each about its own axes. Angles don't wrap, so 359 to 1 goes the long way around.
 - The cabin moves in a straight line between an effect's rows, so a sharp corner is a large
   acceleration. An effect adds nothing outside its rows, so a jump there is held to the limits.
-- Only ticks are judged, so a movement that's wholly between two ticks isn't seen.
 - A first or last row that's on a tick and away from neutral gives the effect's pose at that tick. An
   effect is refused if such a row, on a tick or not, is within two thousandths of a tick of the row next
   to it. A row at neutral hides no other row, so it may be that close.
 - A cue's report warns of each effect that moves, but is at neutral at every tick (to 0.001 mm or
-  degree, at full strength). The warning doesn't change the verdict or the exit code.
+  degree, at full strength). It isn't also warned of going further between ticks.
+- A row that's exactly on a tick is checked there, so it's never warned of. Any other is compared with the
+  ticks to either side, however near one of them is.
 - Speed is the change in length since the tick before, and acceleration is the change in speed since
   then. So a corner in an effect shows as acceleration one tick after its row.
 - Lengths, speeds and accelerations are each rounded to 0.001 before they're judged, and one that's
@@ -75,7 +79,7 @@
   some axis, as written, isn't 0 when rounded to 0.001. Notes come before warnings.
 - An effect can hand over to several, and several to one. A row gets no note if any of its handovers
   is between equal strengths.
-- The warning goes by an effect's own rows, so a last row that's handed over on a tick counts as seen.
+- The warnings go by an effect's own rows, so a last row that's handed over on a tick counts as seen.
 - A leg's own limit that's `null` counts as left out, so the shared limit applies.
 - A file is refused for an unknown or repeated field or column, a blank cell, a number beyond a billion, a negative
   time, times that don't rise, an effect with fewer than two rows, a sheet or a cue with nothing in it,

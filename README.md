@@ -25,8 +25,15 @@ Turbulence and touchdown each pass alone, but the report ends with the two toget
 To take a suggestion, write it as that cue's or that effect's `strength_percent`. Any one is enough.
 Check again if you choose a lower one, which can fail where effects cancel each other.
 
-Only ticks are checked. The report warns of an effect that moves only between them, but not of a
-spike between two ticks of an effect that otherwise moves.
+Only ticks are checked, so the report warns of an effect that moves only between them. It warns of any
+other effect that has a row more than 1 mm or 0.1 degree beyond its poses at the ticks around it:
+
+      Warning: effect 1 (a.csv) goes further between ticks than was checked, first at 1.010 s.
+
+That means that some axis is above both poses or below both, with the difference rounded to 0.001. The
+poses are the effect's own, at full strength, and its first or last row stands in for a tick outside its
+rows. There's no warning for less than that, or for a sudden move that stays between the two poses. A
+warning changes no verdict, suggestion or exit code.
 
 Whether a cue passes or fails, the report notes each effect that begins or ends away from neutral,
 which may mean that its file was cut short. A note changes neither the verdict nor the exit code.
@@ -211,7 +218,7 @@ The rest is only tested:
 | That a timing plays as if its starts were written in the sheet, and which is the worst in a tie | Against a model that writes out each timing of a generated cue, and by hand |
 | How many starts a window has, and the limit of a million timings | By hand, and the starts on generated sheets too |
 | The time taken by a window in five minutes of turbulence | By a script, with a limit on CPU time |
-| The warning of an effect that moves only between ticks | On generated effects, and by hand |
+| The warnings of an effect that moves only between ticks, or goes further between them | On generated effects, and by hand |
 | The time taken by a cue with no window and thousands of effects or handovers, or many strengths to try | Against a quiet cue of the same length |
 | Reading the files, the report's text, `--table` and the exit codes | By running the whole program on generated files and comparing every line with the verdicts and readings, and by hand |
 | That `--step` reaches the search and changes no other line, and refusing a wrong one | By running the whole program on generated files with and without it, and by hand |

@@ -92,6 +92,26 @@ pub fn Layer.moves_only_between_ticks(self, tick_hz: Positive) -> Bool {
   @effect.moves()
 }
 
+// Returns the time in the cue of the first row that's far beyond the effect's poses at the ticks
+// around it. Where one of those is outside the rows, `full_pose_at` gives the first or last row.
+pub fn Layer.first_unchecked_time(self, tick_hz: Positive) -> F64? {
+  // Many rows may lie between the same two ticks, and share their poses.
+  var ticks = (-1.0, -1.0), before = pose.neutral, after = pose.neutral
+  for row in @effect.keyframes {
+    time = @start + row.time
+    around = ((time * tick_hz).floor(), (time * tick_hz).ceil())
+    if around != ticks {
+      ticks = around
+      before = @full_pose_at(whole_ticks(ticks.0), tick_hz)
+      after = @full_pose_at(whole_ticks(ticks.1), tick_hz)
+    }
+
+    if row.pose.is_far_beyond(before, after) { return time }
+  }
+
+  none
+}
+
 fn scaled(pose: Pose, strength: Percent) -> Pose { pose * (F64(strength) / 100.0) }
 
 pub spec fn sum_of(poses: [Pose]) -> Pose {

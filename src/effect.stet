@@ -6,7 +6,7 @@ import ./pose { Pose }
 
 pub data Keyframe { time: Seconds, pose: Pose }
 
-pub type Effect { keyframes: List<Keyframe> }
+pub type Effect { pub readonly keyframes: List<Keyframe> }
   where keyframes.size >= 2,
     every i in 1..keyframes.size { keyframes[i - 1].time < keyframes[i].time }
 

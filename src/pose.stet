@@ -23,6 +23,26 @@ pub fn Pose.is_off_neutral(self) -> Bool {
   [@surge, @sway, @heave, @roll, @pitch, @yaw].any(offset => offset.abs() >= 0.0005)
 }
 
+// Says whether some axis is above both of the other poses, or below both, by more than 1 mm or 0.1
+// degree.
+pub fn Pose.is_far_beyond(self, a: Pose, b: Pose) -> Bool {
+  [
+    (@surge, a.surge, b.surge, 1.0),
+    (@sway, a.sway, b.sway, 1.0),
+    (@heave, a.heave, b.heave, 1.0),
+    (@roll, a.roll, b.roll, 0.1),
+    (@pitch, a.pitch, b.pitch, 0.1),
+    (@yaw, a.yaw, b.yaw, 0.1),
+  ].any(((own, one, other, margin)) => {
+    exceeds(own - one, own - other, margin) or exceeds(one - own, other - own, margin)
+  })
+}
+
+// Rounding is slow, so it's left for the few differences that it could matter to.
+fn exceeds(a: F64, b: F64, margin: F64) -> Bool {
+  a > margin and b > margin and min(a, b).round_to(3) > margin
+}
+
 // Rounds each axis to 0.001.
 pub fn Pose.rounded(self) -> Pose {
   Pose {

@@ -110,9 +110,14 @@ fn jump_notes(platform: Platform, cue: Cue) -> List<Text> {
 fn unseen_warnings(platform: Platform, cue: Cue) -> List<Text> {
   var warnings = List<Text>()
   for at, layer in cue.layers {
-    if not layer.moves_only_between_ticks(platform.tick_hz) { continue }
-    problem = "moves only between ticks, so it wasn't checked"
-    warnings.push("Warning: {layer_name(cue, at)} {problem}. Is tick_hz right?")
+    var problems = List<Text>()
+    if layer.moves_only_between_ticks(platform.tick_hz) {
+      problems.push("moves only between ticks, so it wasn't checked. Is tick_hz right?")
+    } else if layer.first_unchecked_time(platform.tick_hz) is some(time) {
+      problems.push("goes further between ticks than was checked, first at {time.to_fixed(3)} s.")
+    }
+
+    for problem in problems { warnings.push("Warning: {layer_name(cue, at)} {problem}") }
   }
 
   warnings

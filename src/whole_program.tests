@@ -126,11 +126,15 @@ fn expected_notes(at: Int, scene: Scene, cue: Cue) -> List<Text> {
 fn expected_warnings(at: Int, cue: Cue, rate: Rate) -> List<Text> {
   var warnings = List<Text>()
   for number, layer in cue.layers {
-    if not layer.moves_only_between_ticks(rate.tick_hz) { continue }
     effect = "effect {number + 1} ({effect_file(at, number)})"
-    warnings.push(
-      "Warning: {effect} moves only between ticks, so it wasn't checked. Is tick_hz right?"
-    )
+    if layer.moves_only_between_ticks(rate.tick_hz) {
+      warnings.push(
+        "Warning: {effect} moves only between ticks, so it wasn't checked. Is tick_hz right?"
+      )
+    } else if layer.first_unchecked_time(rate.tick_hz) is some(time) {
+      problem = "goes further between ticks than was checked"
+      warnings.push("Warning: {effect} {problem}, first at {time.to_fixed(3)} s.")
+    }
   }
 
   warnings
