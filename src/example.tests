@@ -334,6 +334,7 @@ test "a window has whole ticks from its own start, and a tie goes to the earlies
       Timings: 4 checked, 0 failed.
       Worst timing: effect 1 (bump.csv) starts at 0.250 s.
       Warning: effect 1 (bump.csv) goes further between ticks than was checked, first at 0.450 s.
+      Warning: effect 1 (bump.csv) has a window that begins between ticks, so no start on a tick was checked.
       Worst leg: 1, at 33.8% of its speed limit (168.828 mm/s at 0.400 s).
 
     PASS No room: 9 ticks
@@ -917,5 +918,105 @@ test "a row may be 1 mm or 0.1 degree beyond its ticks, at full strength, and no
     write_file("up.csv", "time_s,heave_mm\n0,0\n0.24,48\n0.25,50\n")
     write_file("on.csv", "time_s,heave_mm\n0.25,50\n0.26,52\n0.3,60\n0.6,0\n")
     expect run_command("platform.json cues.json") == CommandResult { stdout: expected }
+  })
+}
+
+test "a window that begins between ticks is warned of, and a fixed start there isn't"
+    with scenarios {
+  cues = `
+    {"name": "Between ticks", "effects": [
+      {"file": "bump.csv", "start_s": 0.01, "latest_start_s": 4}
+    ]},
+    {"name": "On a tick", "effects": [{"file": "bump.csv", "start_s": 0.02, "latest_start_s": 4}]},
+    {"name": "No window", "effects": [{"file": "bump.csv", "start_s": 0.01}]}
+    `
+  expected = """
+    PASS Between ticks: 13 ticks
+      Timings: 200 checked, 0 failed.
+      Worst timing: effect 1 (bump.csv) starts at 0.010 s.
+      Warning: effect 1 (bump.csv) has a window that begins between ticks, so no start on a tick was checked.
+      Worst leg: 1, at 70.2% of its acceleration limit (4211.069 mm/s^2 at 0.120 s).
+
+    FAIL On a tick: 6 findings in 14 ticks
+      Timings: 200 checked, 200 failed.
+      Worst timing: effect 1 (bump.csv) starts at 0.020 s.
+      ticks  seconds      leg  fault                     peak  limit        peak at
+      7-7    0.140-0.140    1  accelerates too hard  8423.761  6000 mm/s^2  0.140 s
+      7-7    0.140-0.140    2  accelerates too hard  8423.750  6000 mm/s^2  0.140 s
+      7-7    0.140-0.140    3  accelerates too hard  8423.438  6000 mm/s^2  0.140 s
+      7-7    0.140-0.140    4  accelerates too hard  8423.438  6000 mm/s^2  0.140 s
+      7-7    0.140-0.140    5  accelerates too hard  8423.750  6000 mm/s^2  0.140 s
+      7-7    0.140-0.140    6  accelerates too hard  8423.761  6000 mm/s^2  0.140 s
+      Worst leg: 1, at 140.4% of its acceleration limit (8423.761 mm/s^2 at 0.140 s).
+      Can fail if effect 1 (bump.csv) starts at 0.020-4.000 s.
+      Passes if the whole cue is turned down to 71%.
+
+    PASS No window: 13 ticks
+      Worst leg: 1, at 70.2% of its acceleration limit (4211.069 mm/s^2 at 0.120 s).
+
+    2 of 3 cues passed.
+
+    """
+  with_example(50, cues, () => {
+    write_file("bump.csv", "time_s,heave_mm\n0,0\n0.1,10\n0.2,0\n")
+    expect run_command("platform.json cues.json")
+      == CommandResult { exit_code: 1, stdout: expected }
+  })
+}
+
+test "only a window's own effect is warned of it, and after its other warning" with scenarios {
+  cues = `
+    {"name": "Near enough", "effects": [
+      {"file": "soft.csv", "start_s": 0.33333, "latest_start_s": 0.4},
+      {"file": "soft.csv", "start_s": 0.71, "moves_with": 1}
+    ]},
+    {"name": "Both warnings", "effects": [
+      {"file": "soft.csv"},
+      {"file": "sharp.csv", "start_s": 0.325, "latest_start_s": 0.4}
+    ]}
+    `
+  expected = """
+    PASS Near enough: 57 ticks
+      Timings: 5 checked, 0 failed.
+      Worst timing: effect 1 (soft.csv) starts at 0.333 s.
+      Worst leg: 1, at 33.6% of its acceleration limit (2018.496 mm/s^2 at 0.450 s).
+
+    FAIL Both warnings: 18 findings in 34 ticks
+      Timings: 5 checked, 5 failed.
+      Worst timing: effect 2 (sharp.csv) starts at 0.325 s.
+      ticks  seconds      leg  fault                      peak  limit        peak at
+      20-21  0.333-0.350    1  accelerates too hard   7581.046  6000 mm/s^2  0.350 s
+      20-21  0.333-0.350    2  accelerates too hard   7581.036  6000 mm/s^2  0.350 s
+      20-21  0.333-0.350    3  accelerates too hard   7580.755  6000 mm/s^2  0.350 s
+      20-21  0.333-0.350    4  accelerates too hard   7580.755  6000 mm/s^2  0.350 s
+      20-21  0.333-0.350    5  accelerates too hard   7581.036  6000 mm/s^2  0.350 s
+      20-21  0.333-0.350    6  accelerates too hard   7581.046  6000 mm/s^2  0.350 s
+      26-27  0.433-0.450    1  accelerates too hard  15208.932  6000 mm/s^2  0.433 s
+      26-27  0.433-0.450    2  accelerates too hard  15208.914  6000 mm/s^2  0.433 s
+      26-27  0.433-0.450    3  accelerates too hard  15208.358  6000 mm/s^2  0.433 s
+      26-27  0.433-0.450    4  accelerates too hard  15208.358  6000 mm/s^2  0.433 s
+      26-27  0.433-0.450    5  accelerates too hard  15208.914  6000 mm/s^2  0.433 s
+      26-27  0.433-0.450    6  accelerates too hard  15208.932  6000 mm/s^2  0.433 s
+      32-33  0.533-0.550    1  accelerates too hard   7581.046  6000 mm/s^2  0.533 s
+      32-33  0.533-0.550    2  accelerates too hard   7581.036  6000 mm/s^2  0.533 s
+      32-33  0.533-0.550    3  accelerates too hard   7580.755  6000 mm/s^2  0.533 s
+      32-33  0.533-0.550    4  accelerates too hard   7580.755  6000 mm/s^2  0.533 s
+      32-33  0.533-0.550    5  accelerates too hard   7581.036  6000 mm/s^2  0.533 s
+      32-33  0.533-0.550    6  accelerates too hard   7581.046  6000 mm/s^2  0.533 s
+      Warning: effect 2 (sharp.csv) goes further between ticks than was checked, first at 0.425 s.
+      Warning: effect 2 (sharp.csv) has a window that begins between ticks, so no start on a tick was checked.
+      Worst leg: 1, at 253.5% of its acceleration limit (15208.932 mm/s^2 at 0.433 s).
+      Can fail if effect 2 (sharp.csv) starts at 0.325-0.392 s.
+      Passes if the whole cue is turned down to 35%.
+      Passes if only effect 2 (sharp.csv) is turned down to 35%.
+
+    1 of 2 cues passed.
+
+    """
+  with_example(60, cues, () => {
+    write_file("soft.csv", "time_s,heave_mm\n0,0\n0.1,2\n0.2,0\n")
+    write_file("sharp.csv", "time_s,heave_mm\n0,0\n0.1,30\n0.2,0\n")
+    expect run_command("platform.json cues.json --step 5")
+      == CommandResult { exit_code: 1, stdout: expected }
   })
 }
