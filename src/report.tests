@@ -233,3 +233,64 @@ test "a report warns of an effect exactly when a row is too far beyond the ticks
     )
   }
 }
+
+// A start misses its tick by this many ten-thousandths of a tick.
+table Miss   | amount: Int {
+  exact      | 0
+  just_early | -10
+  just_late  | 10
+  too_early  | -11
+  too_late   | 11
+  halfway    | 5000
+}
+
+// Each shape of effect gets another warning about its rows, or none, wherever it starts.
+type Shape = still | unseen | spiked
+type Role = fixed | one_start | two_starts | follows
+type Tick = Int where 1 <= it <= 100
+data Part { tick: Tick, miss: Miss, shape: Shape, role: Role }
+type Parts = List<Part> where 1 <= it.size <= 4
+
+fn Part.layer(self, tick_hz: F64) -> Layer {
+  rows = match @shape {
+    :still => "0,0\n{1.0 / tick_hz},0"
+    :unseen => "{0.1 / tick_hz},0\n{0.2 / tick_hz},900\n{0.3 / tick_hz},0"
+    :spiked => "0,1\n{0.1 / tick_hz},1\n{0.2 / tick_hz},900\n{0.3 / tick_hz},1\n{2.0 / tick_hz},1"
+  }
+
+  start = F64(@tick * 10_000 + @miss.amount) / 1e4 / tick_hz
+  Layer { ..layer_of("time_s,heave_mm\n{rows}"), start }
+}
+
+test "each window with no start on a tick is warned of, in order, after its effect's other warning" (
+  parts: Parts,
+) {
+  platform = Platform { ..upright_platform(), tick_hz: each(10.0, 59.94) }
+  var cue = with_windows(parts.map(part => {
+    starts = match part.role {
+      :one_start => 1
+      :two_starts => 2
+      :fixed | :follows => 0
+    }
+
+    (part.layer(platform.tick_hz), starts)
+  }))
+
+  var expected = List<Text>()
+  for at, part in parts {
+    if part.role is :follows and not cue.windows.is_empty() { cue.layers[at].window = 0 }
+    prefix = "  Warning: effect {at + 1} (effect)"
+    if part.shape is :unseen { expected.push("{prefix} moves only between ticks") }
+    if part.shape is :spiked {
+      expected.push("{prefix} goes further between ticks than was checked")
+    }
+
+    if part.role is :one_start | :two_starts and part.miss.amount.abs() > 10 {
+      expected.push("{prefix} has a window that begins between ticks")
+    }
+  }
+
+  report = report_on(platform, cue)
+  warnings = report.lines().filter(line => line.contains("Warning:"))
+  expect warnings.map(line => "{line.cut(',').0}") == expected
+}
