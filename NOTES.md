@@ -47,6 +47,8 @@
   to it. A row at neutral hides no other row, so it may be that close.
 - A cue's report warns of each effect that moves, but is at neutral at every tick (to 0.001 mm or
   degree, at full strength). It isn't also warned of going further between ticks.
+- Warnings go in order of effect. The one about a window that begins between ticks follows either of the
+  others, and only goes to the effect that has the `latest_start_s`, not to those that move with it.
 - A row that's exactly on a tick is checked there, so it's never warned of. Any other is compared with the
   ticks to either side, however near one of them is.
 - Speed is the change in length since the tick before, and acceleration is the change in speed since

@@ -100,6 +100,11 @@ prints:
 The ticks, findings, notes, warnings and worst leg are those of the worst timing, which `--table`
 prints too. A start can fail if some timing with that start does, and a suggestion mends every timing.
 
+If `start_s` is more than a thousandth of a tick from any tick, then so is every start that's tried.
+That softens the effect's corners, and it may fail on a tick though every timing passes. So you get:
+
+      Warning: effect 1 (a.csv) has a window that begins between ticks, so no start on a tick was checked.
+
 A start is printed with three decimals, like every other time in a report, so one that's copied into the
 sheet may be a little off its tick. `--table` plays the worst timing exactly.
 
@@ -218,7 +223,7 @@ The rest is only tested:
 | That a timing plays as if its starts were written in the sheet, and which is the worst in a tie | Against a model that writes out each timing of a generated cue, and by hand |
 | How many starts a window has, and the limit of a million timings | By hand, and the starts on generated sheets too |
 | The time taken by a window in five minutes of turbulence | By a script, with a limit on CPU time |
-| The warnings of an effect that moves only between ticks, or goes further between them | On generated effects, and by hand |
+| The three warnings about what falls between ticks, and their order | On generated effects, and by hand |
 | The time taken by a cue with no window and thousands of effects or handovers, or many strengths to try | Against a quiet cue of the same length |
 | Reading the files, the report's text, `--table` and the exit codes | By running the whole program on generated files and comparing every line with the verdicts and readings, and by hand |
 | That `--step` reaches the search and changes no other line, and refusing a wrong one | By running the whole program on generated files with and without it, and by hand |

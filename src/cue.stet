@@ -112,6 +112,13 @@ pub fn Layer.first_unchecked_time(self, tick_hz: Positive) -> F64? {
   none
 }
 
+// Says whether a layer has a window of its own, and none of that window's starts is on a tick.
+pub fn Cue.has_window_between_ticks(self, at: Size, tick_hz: Positive) -> Bool {
+  window = @layers[at].window else return false
+  start = @layers[at].start * tick_hz
+  @windows[window].layer == at and not is_same_moment(start, start.round())
+}
+
 fn scaled(pose: Pose, strength: Percent) -> Pose { pose * (F64(strength) / 100.0) }
 
 pub spec fn sum_of(poses: [Pose]) -> Pose {

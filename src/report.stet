@@ -18,7 +18,7 @@ pub fn describe(platform: Platform, cue: Cue, verdict: Verdict) -> Text {
   ticks = "{shown.tick_count(platform.tick_hz)} ticks"
   timing = indented(timing_lines(cue, verdict))
   worst = "  {describe_worst(platform, verdict.worst)}\n"
-  remarks = indented(jump_notes(platform, shown) + unseen_warnings(platform, shown))
+  remarks = indented(jump_notes(platform, shown) + unseen_warnings(platform, cue, shown))
   if verdict.passes() { return "PASS {name}: {ticks}\n{timing}{remarks}{worst}" }
 
   var text = "FAIL {name}: {verdict.findings.size.with_noun("finding", "findings")} in {ticks}\n"
@@ -107,14 +107,19 @@ fn jump_notes(platform: Platform, cue: Cue) -> List<Text> {
   notes
 }
 
-fn unseen_warnings(platform: Platform, cue: Cue) -> List<Text> {
+// An effect's rows are looked at in the timing that's shown, and its window as the sheet gives it.
+fn unseen_warnings(platform: Platform, cue: Cue, shown: Cue) -> List<Text> {
   var warnings = List<Text>()
-  for at, layer in cue.layers {
+  for at, layer in shown.layers {
     var problems = List<Text>()
     if layer.moves_only_between_ticks(platform.tick_hz) {
       problems.push("moves only between ticks, so it wasn't checked. Is tick_hz right?")
     } else if layer.first_unchecked_time(platform.tick_hz) is some(time) {
       problems.push("goes further between ticks than was checked, first at {time.to_fixed(3)} s.")
+    }
+
+    if cue.has_window_between_ticks(at, platform.tick_hz) {
+      problems.push("has a window that begins between ticks, so no start on a tick was checked.")
     }
 
     for problem in problems { warnings.push("Warning: {layer_name(cue, at)} {problem}") }
