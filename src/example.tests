@@ -1020,3 +1020,57 @@ test "only a window's own effect is warned of it, and after its other warning" w
       == CommandResult { exit_code: 1, stdout: expected }
   })
 }
+
+test "a jolt between a neutral first and last row is warned of, with five decimals or six"
+    with scenarios {
+  cues = `
+    {"name": "Six decimals", "effects": [{"file": "six.csv"}]},
+    {"name": "Five decimals", "effects": [{"file": "five.csv"}]},
+    {"name": "Shake", "effects": [{"file": "shake.csv"}]}
+    `
+  expected = """
+    PASS Six decimals: 4 ticks
+      Warning: effect 1 (six.csv) moves only between ticks, so it wasn't checked. Is tick_hz right?
+      No leg moves.
+
+    PASS Five decimals: 6 ticks
+      Warning: effect 1 (five.csv) moves only between ticks, so it wasn't checked. Is tick_hz right?
+      No leg moves.
+
+    PASS Shake: 9 ticks
+      Warning: effect 1 (shake.csv) goes further between ticks than was checked, first at 0.008 s.
+      Worst leg: 1, at 0.0% of its acceleration limit (2.422 mm/s^2 at 0.017 s).
+
+    3 of 3 cues passed.
+
+    """
+  with_example(60, cues, () => {
+    write_file("six.csv", "time_s,heave_mm\n0,0\n0.008333,900\n0.016667,0\n")
+    write_file("five.csv", "time_s,heave_mm\n0.03333,0\n0.04167,900\n0.05,0\n")
+    write_file(
+      "shake.csv",
+      "time_s,heave_mm\n0.000000,0\n0.008333,20\n0.016667,0\n0.025000,-20\n0.033333,0\n0.041667,20\n0.050000,0\n0.058333,-20\n0.066667,0\n0.075000,20\n0.083333,0\n0.091667,-20\n0.100000,0\n",
+    )
+    expect run_command("platform.json cues.json") == CommandResult { stdout: expected }
+  })
+}
+
+test "the table has a neutral first and last row that are timed to five decimals" with scenarios {
+  cues = `
+    {"name": "Jolt", "effects": [{"file": "five.csv"}]}
+    `
+  expected = """
+    tick,time_s,leg1_length_mm,leg1_speed_mm_s,leg1_acceleration_mm_s2,leg2_length_mm,leg2_speed_mm_s,leg2_acceleration_mm_s2,leg3_length_mm,leg3_speed_mm_s,leg3_acceleration_mm_s2,leg4_length_mm,leg4_speed_mm_s,leg4_acceleration_mm_s2,leg5_length_mm,leg5_speed_mm_s,leg5_acceleration_mm_s2,leg6_length_mm,leg6_speed_mm_s,leg6_acceleration_mm_s2
+    0,0.000000,1783.787,0.000,0.000,1783.789,0.000,0.000,1783.855,0.000,0.000,1783.855,0.000,0.000,1783.789,0.000,0.000,1783.787,0.000,0.000
+    1,0.016667,1783.787,0.000,0.000,1783.789,0.000,0.000,1783.855,0.000,0.000,1783.855,0.000,0.000,1783.789,0.000,0.000,1783.787,0.000,0.000
+    2,0.033333,1783.787,0.000,0.000,1783.789,0.000,0.000,1783.855,0.000,0.000,1783.855,0.000,0.000,1783.789,0.000,0.000,1783.787,0.000,0.000
+    3,0.050000,1783.787,0.000,0.000,1783.789,0.000,0.000,1783.855,0.000,0.000,1783.855,0.000,0.000,1783.789,0.000,0.000,1783.787,0.000,0.000
+    4,0.066667,1783.787,0.000,0.000,1783.789,0.000,0.000,1783.855,0.000,0.000,1783.855,0.000,0.000,1783.789,0.000,0.000,1783.787,0.000,0.000
+    5,0.083333,1783.787,0.000,0.000,1783.789,0.000,0.000,1783.855,0.000,0.000,1783.855,0.000,0.000,1783.789,0.000,0.000,1783.787,0.000,0.000
+
+    """
+  with_example(60, cues, () => {
+    write_file("five.csv", "time_s,heave_mm\n0.03333,0\n0.04167,900\n0.05,0\n")
+    expect run_command("platform.json cues.json --table Jolt") == CommandResult { stdout: expected }
+  })
+}
