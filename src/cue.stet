@@ -83,6 +83,27 @@ fn Layer.full_pose_at(self, tick: Int, tick_hz: Positive) -> Pose {
   @effect.pose_at(F64(tick) / tick_hz - @start)
 }
 
+// A first or last row that's on one of the effect's ticks is played there, unless it's handed over,
+// or is at neutral and crowded. If both are on one tick, the last is played.
+pub proof fn end_rows_are_played(layer: Layer, tick: Int, tick_hz: Positive) {
+  require layer.first_tick(tick_hz) <= tick <= layer.last_tick(tick_hz)
+  require not (layer.gives_way and tick == layer.last_tick(tick_hz))
+
+  spec (first, last) = (layer.effect.first().pose, layer.effect.last().pose)
+  spec has_first = is_same_moment(layer.begins(tick_hz), F64(tick))
+    and (first.is_off_neutral() or not layer.effect.is_first_crowded(tick_hz))
+  spec has_last = is_same_moment(layer.ends(tick_hz), F64(tick))
+    and (last.is_off_neutral() or not layer.effect.is_last_crowded(tick_hz))
+
+  claim if has_last {
+    identical(layer.pose_at(tick, tick_hz), scaled(last, layer.strength))
+  }
+
+  claim if has_first and not has_last {
+    identical(layer.pose_at(tick, tick_hz), scaled(first, layer.strength))
+  }
+}
+
 // A verdict says nothing about such an effect, however violent it is.
 pub fn Layer.moves_only_between_ticks(self, tick_hz: Positive) -> Bool {
   for tick in @first_tick(tick_hz)..=@last_tick(tick_hz) {

@@ -65,6 +65,33 @@ test "a first or last row near a tick is played there in full, however close its
   expect Cue { name: "jolt", layers: [layer] }.pose_at(tick, hz) == Pose { heave: 900.0 }
 }
 
+test "a neutral first or last row near a tick is played there, unless its neighbor is too close" (
+  rate: Hertz,
+  tick: Tick,
+  miss: Miss,
+  drawn: Gap,
+) {
+  hz = F64(rate)
+  start = each(0, tick - 3)
+  gap = each(drawn, 2000, 2001)
+  time = (F64(tick - start) + F64(miss) / 1e6) / hz
+  step = F64(gap) / 1e6 / hz
+
+  // The second number is how far the tick is from the neutral row, toward its neighbor.
+  (rows, inside) = each(
+    ("{time},0\n{time + step},900\n{time + 3.0 / hz},900", -miss),
+    ("0,900\n{time - step},900\n{time},0", miss),
+  )
+
+  layer = Layer { ..layer_of("time_s,heave_mm\n{rows}"), start: F64(start) / hz }
+  height = Cue { name: "jolt", layers: [layer] }.pose_at(tick, hz).heave
+  if gap > 2000 {
+    expect height == 0.0
+  } else {
+    expect height.is_near(900.0 * F64(inside.clamp(0, gap)) / F64(gap), 0.5)
+  }
+}
+
 test "a first or last row at neutral doesn't hide a jolt on the same tick" {
   rows = each("0,0\n0.1,900\n0.10005,0", "0.09995,0\n0.1,900\n0.2,0", "0.1,0\n0.10005,900")
   cue = Cue { name: "edge", layers: [layer_of("time_s,heave_mm\n{rows}")] }

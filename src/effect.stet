@@ -27,15 +27,27 @@ pub fn Effect.pose_at(self, time: F64) -> Pose {
   before.pose + (after.pose - before.pose) * ((time - before.time) / (after.time - before.time))
 }
 
-// A first or last row that's away from neutral takes a tick that it's near. If the row next to it
-// could be on that tick too, that row would never be checked.
+// A first or last row is crowded if the row next to it could be on the same tick.
+pub fn Effect.is_first_crowded(self, tick_hz: Positive) -> Bool {
+  could_share_a_tick(@first(), @keyframes[1], tick_hz)
+}
+
+pub fn Effect.is_last_crowded(self, tick_hz: Positive) -> Bool {
+  could_share_a_tick(@keyframes[@keyframes.size - 2], @last(), tick_hz)
+}
+
+fn could_share_a_tick(earlier: Keyframe, later: Keyframe, tick_hz: Positive) -> Bool {
+  (later.time - earlier.time) * tick_hz <= 2.0 * tick_tolerance
+}
+
+// A first or last row that's away from neutral takes a tick that it's near. If it were crowded, the
+// row next to it might never be checked.
 pub fn Effect.check_ends(self, tick_hz: Positive) {
-  for (end, row, neighbor) in [
-    ("first", @first(), @keyframes[1]),
-    ("last", @last(), @keyframes[@keyframes.size - 2]),
+  for (end, row, is_crowded) in [
+    ("first", @first(), @is_first_crowded(tick_hz)),
+    ("last", @last(), @is_last_crowded(tick_hz)),
   ] {
-    ticks_apart = (row.time - neighbor.time).abs() * tick_hz
-    if row.pose.is_off_neutral() and ticks_apart <= 2.0 * tick_tolerance {
+    if row.pose.is_off_neutral() and is_crowded {
       problem = "is away from neutral, and within two thousandths of a tick of the row next to it"
       fail Mistake { message: "the {end} row {problem}" }
     }
