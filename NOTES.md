@@ -21,7 +21,7 @@
    the worst.
 6. A mistake in a file is refused, and never read as "no movement" or "no limit".
 7. A first or last row within a thousandth of a tick of a tick is checked at that tick, unless it's
-   handed over.
+   handed over, or is at neutral and within two thousandths of a tick of the row next to it.
 8. A timing is judged just as if its starts were written in the sheet, handovers included.
 9. A start is in a "Can fail" line exactly when some timing with that start fails. Consecutive ones
    make exactly one line.
@@ -42,9 +42,9 @@
   in that order, each about its own axes. Angles don't wrap, so 359 to 1 goes the long way around.
 - The cabin moves in a straight line between an effect's rows, so a sharp corner is a large
   acceleration. An effect adds nothing outside its rows, so a jump there is held to the limits.
-- A first or last row that's on a tick and away from neutral gives the effect's pose at that tick. An
-  effect is refused if such a row, on a tick or not, is within two thousandths of a tick of the row next
-  to it. A row at neutral hides no other row, so it may be that close.
+- A first or last row that's on a tick gives the effect's pose at that tick. One that's within two
+  thousandths of a tick of the row next to it could hide that row. So if it's away from neutral, on a tick
+  or not, the effect is refused. If it's at neutral, the tick's pose is on the straight line between rows.
 - A cue's report warns of each effect that moves, but is at neutral at every tick (to 0.001 mm or
   degree, at full strength). It isn't also warned of going further between ticks.
 - Warnings go in order of effect. The one about a window that begins between ticks follows either of the

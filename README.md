@@ -149,9 +149,11 @@ The cabin moves in a straight line between rows, and an effect adds nothing outs
 
 An effect's first or last row counts as on a tick if it's within a thousandth of a tick of it. For
 that, a time needs five decimals at up to 200 Hz, six at up to 2,000 Hz, and one more for each
-further factor of ten. If `start_s` is rounded too, give both one more decimal. An effect is refused
-if its first or last row is away from neutral and within two thousandths of a tick of the row next to
-it, since one could hide the other.
+further factor of ten. If `start_s` is rounded too, give both one more decimal. Such a row gives the
+effect's pose at that tick, even at neutral.
+
+A first or last row that's within two thousandths of a tick of the row next to it could hide that row.
+If it's away from neutral, the effect is refused. If it's at neutral, it isn't moved onto a tick.
 
 An effect *hands over* to one in its cue that begins later, if its last row and the other's first are
 at the same moment and hold the same pose, away from neutral. The same moment is within a thousandth
@@ -177,6 +179,9 @@ These are proved, whenever the files are accepted and the check finishes.
   with no window has one timing. A sheet passes exactly when all of its cues do.
 - Before and after a cue, every leg stands still at its neutral length, which is within its limits.
 - Effects that play together are added, and scaled by the cue's strength, before the legs are measured.
+- A first or last row that's on one of an effect's ticks gives its pose there, unless it's handed over, or
+  is at neutral and within two thousandths of a tick of the row next to it. That the tick is one of the
+  effect's, and isn't also its other end's, is only tested.
 - At a handover, no tick is skipped, and a tick that both effects would play gets only the later one. The
   earlier one plays all of its other ticks. This is for cues of up to a trillion ticks. Whether two
   effects make a handover is only tested.

@@ -70,13 +70,15 @@ pub fn Layer.pose_at(self, tick: Int, tick_hz: Positive) -> Pose {
 }
 
 // A first or last row that's on the tick is played as written, since a steep edge could hide it
-// otherwise. One at neutral has nothing to check, and mustn't hide a row that's beside it.
+// otherwise, or leak onto it. But one at neutral mustn't hide a row that crowds it.
 fn Layer.full_pose_at(self, tick: Int, tick_hz: Positive) -> Pose {
-  if is_same_moment(@ends(tick_hz), F64(tick)) and @effect.last().pose.is_off_neutral() {
+  if is_same_moment(@ends(tick_hz), F64(tick))
+      and (@effect.last().pose.is_off_neutral() or not @effect.is_last_crowded(tick_hz)) {
     return @effect.last().pose
   }
 
-  if is_same_moment(@begins(tick_hz), F64(tick)) and @effect.first().pose.is_off_neutral() {
+  if is_same_moment(@begins(tick_hz), F64(tick))
+      and (@effect.first().pose.is_off_neutral() or not @effect.is_first_crowded(tick_hz)) {
     return @effect.first().pose
   }
 
