@@ -113,9 +113,9 @@ To keep together a movement that's in several files, give one of them the window
 `start_s` by as many ticks as that one is.
 
 A cue may have up to a million timings. The time taken grows with their number and with the length of
-the effects that move, so it's quicker to put a window on a short effect than on a long one. The
-touchdown, free to start anywhere in five minutes of turbulence, takes a few seconds. A million timings
-can take minutes.
+the effects that move, so it's quicker to put a window on a short effect than on a long one. It hardly
+matters whether the effects that stay put are in one file or thousands. The touchdown, free to start
+anywhere in five minutes of turbulence, takes a few seconds. A million timings can take minutes.
 
 ## The files
 
@@ -228,6 +228,7 @@ The rest is only tested:
 | That a timing plays as if its starts were written in the sheet, and which is the worst in a tie | Against a model that writes out each timing of a generated cue, and by hand |
 | How many starts a window has, and the limit of a million timings | By hand, and the starts on generated sheets too |
 | The time taken by a window in five minutes of turbulence | By a script, with a limit on CPU time |
+| The time taken by a window among thousands of short effects | By a script, against the same movement in one file |
 | The three warnings about what falls between ticks, and their order | On generated effects, and by hand |
 | The time taken by a cue with no window and thousands of effects or handovers, or many strengths to try | Against a quiet cue of the same length |
 | Reading the files, the report's text, `--table` and the exit codes | By running the whole program on generated files and comparing every line with the verdicts and readings, and by hand |

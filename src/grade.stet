@@ -1,11 +1,13 @@
 // Grades each timing of a cue, without going through all of the cue for each.
 //
 // Most of a long cue is the same in every timing. So the effects that stay put are measured once,
-// as a backdrop, and a timing only measures the ticks that its other effects touch.
+// as a backdrop. A timing only measures the ticks that its other effects touch, and only visits the
+// effects that play there.
 import ./cue { Cue, Layer, neutral_leaves_a_sum, sum_of }
 import ./handover { takes_last_tick }
 import ./input { Positive }
 import ./motion { Reading }
+import ./nearby { Excerpt, Index }
 import ./platform { Lengths, Platform, leg_count }
 import ./player { Player }
 import ./pose { Pose }
@@ -50,18 +52,19 @@ pub fn each_timing(platform: Platform, cue: Cue) -> List<Grade> {
   claim result.size == timings.count(cue.windows)
   claim every timing, each in result {
     each.fails == not strength.timing_passes(platform, cue, timing)
-      and each.share == worst_share(platform, cue, timing)
+      and each.share == worst_share(platform, timings.played(cue, timing, platform.tick_hz))
   }
 
   count = timings.count(cue.windows)
   longest = timings.timed(cue, count - 1, platform.tick_hz).tick_count(platform.tick_hz)
   backdrop = measure_backdrop(platform, without_moving(cue, platform.tick_hz), longest)
-  List.filled_by(count, timing => grade_timing(platform, cue, timing, backdrop))
+  index = Index(cue, platform.tick_hz)
+  List.filled_by(count, timing => grade_timing(platform, index, timing, backdrop))
 }
 
 // The claims use this. It goes through all of one timing.
-pub fn worst_share(platform: Platform, cue: Cue, timing: Int) -> F64 {
-  strain.find_worst(platform, timings.timed(cue, timing, platform.tick_hz))?.share else 0.0
+pub fn worst_share(platform: Platform, played: Cue) -> F64 {
+  strain.find_worst(platform, played)?.share else 0.0
 }
 
 // The second cue has just the effects that stay put, with their handovers to each other.
@@ -104,17 +107,18 @@ fn measure_backdrop(platform: Platform, fixed: Cue, tick_count: Int) -> Backdrop
   Backdrop { cue: fixed, tick_count, failing_ticks, peaks }
 }
 
-fn grade_timing(platform: Platform, cue: Cue, timing: Int, backdrop: Backdrop) -> Grade {
+fn grade_timing(platform: Platform, index: Index, timing: Int, backdrop: Backdrop) -> Grade {
+  spec cue = index.cue
+  proved require identical(index.tick_hz, platform.tick_hz)
   proved require not cue.windows.is_empty() or handover.are_marked(cue.layers, platform.tick_hz)
   proved require timing >= 0
   proved require is_backdrop_of(cue, backdrop.cue, platform.tick_hz), backdrop.is_measured(platform)
 
   claim result.fails == not strength.timing_passes(platform, cue, timing)
-  claim result.share == worst_share(platform, cue, timing)
+  claim result.share == worst_share(platform, timings.played(cue, timing, platform.tick_hz))
 
-  timed = timings.timed(cue, timing, platform.tick_hz)
-  tick_count = timed.tick_count(platform.tick_hz)
-  touched = touched_ticks(cue, timed, platform.tick_hz)
+  Excerpt { cue: part, touched, tick_count } = index.excerpt(timing)
+  spec timed = timings.played(cue, timing, platform.tick_hz)
   spec fixed = backdrop.cue
   prove is_timing_of(cue, timed, platform.tick_hz)
 
@@ -129,8 +133,19 @@ fn grade_timing(platform: Platform, cue: Cue, timing: Int, backdrop: Backdrop) -
     same_readings(platform, cue, fixed, timed, tick)
   }
 
+  // At a tick that is, the excerpt has them.
+  prove every tick in touched {
+    identical(motion.readings_at(platform, part, tick), motion.readings_at(platform, timed, tick))
+  }
+
+  prove every tick in touched {
+    tick_passes(platform, part, tick) == tick_passes(platform, timed, tick)
+      and strain.largest_share_at(platform, part, tick)
+        == strain.largest_share_at(platform, timed, tick)
+  }
+
   untouched = backdrop.grade_without(touched, tick_count)
-  measured = measure_ticks(platform, timed, touched)
+  measured = measure_ticks(platform, part, touched)
 
   // So the two grades cover all of its ticks between them.
   prove every tick in 0..tick_count {
@@ -147,10 +162,8 @@ fn grade_timing(platform: Platform, cue: Cue, timing: Int, backdrop: Backdrop) -
 
   prove (untouched.fails or measured.fails)
     == any tick in 0..tick_count { not tick_passes(platform, timed, tick) }
-  prove every tick in 0..tick_count {
-    if touched.has(tick) {
-      strain.largest_share_at(platform, timed, tick) <= measured.share
-    }
+  prove every tick in touched {
+    strain.largest_share_at(platform, timed, tick) <= measured.share
   }
 
   share = if measured.share > untouched.share { measured.share } else { untouched.share }
@@ -181,23 +194,6 @@ fn measure_ticks(platform: Platform, timed: Cue, ticks: Set<Int>) -> Grade {
   }
 
   grade
-}
-
-// An effect has a part in the readings of its own ticks, and of the two after them.
-fn touched_ticks(cue: Cue, timed: Cue, tick_hz: Positive) -> Set<Int> {
-  claim every tick in result { 0 <= tick < timed.tick_count(tick_hz) }
-  claim every at, layer in timed.layers {
-    cue.layers[at].window is none
-      or every tick in layer.first_tick(tick_hz)..layer.last_tick(tick_hz) + 3 { result.has(tick) }
-  }
-
-  var touched = Set<Int>()
-  for at, layer in timed.layers {
-    if cue.layers[at].window is none { continue }
-    for tick in layer.first_tick(tick_hz)..layer.last_tick(tick_hz) + 3 { touched.add(tick) }
-  }
-
-  touched
 }
 
 // Grades the ticks below `end` that aren't touched. Each search stops at the first of them.

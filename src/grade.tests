@@ -1,6 +1,6 @@
 import ./cue { Layer }
 import ./findings
-import ./fixtures { heave_layer, upright_platform, with_windows }
+import ./fixtures { heave_layer, layer_of, upright_platform, with_windows }
 import ./scenes { Joint, Plan, Rig }
 
 // Goes through all of the cue for each timing.
@@ -50,4 +50,26 @@ test "each timing has the grade that checking all of it gives" (
 ) {
   cue = Plan { ..drawn, scene: each(drawn.scene, drawn.scene.joined(joint)) }.cue(rig.rate)
   expect each_timing(rig.platform(), cue) == plain_grades(rig.platform(), cue)
+}
+
+// The generated plans are short, so these effects are spread over a few of the index's blocks. They
+// often meet at the same height, and so hand over.
+type HalfTicks = Int where 0 <= it <= 280
+type Height = Int where 0 <= it <= 2
+data Ramp { start: HalfTicks, is_long: Bool, heights: [Height; 2], moves: Bool }
+type Ramps = List<Ramp> where 1 <= it.size <= 30
+
+test "each timing has that grade among many effects, in any order" (ramps: Ramps) {
+  set_time_limit(120s)
+  layers = ramps.map(ramp => {
+    rows = "0,{ramp.heights[0] * 4}\n{if ramp.is_long { 7.0 } else { 0.2 }},{ramp.heights[1] * 4}"
+    Layer { ..layer_of("time_s,heave_mm\n{rows}"), start: F64(ramp.start) / 20.0 }
+  })
+
+  var cue = with_windows([(heave_layer([4, 8, 4]), 70)] + layers.map(layer => (layer, 0)))
+  for at, ramp in ramps {
+    if ramp.moves and at % 4 == 0 { cue.layers[at + 1].window = 0 }
+  }
+
+  expect each_timing(upright_platform(), cue) == plain_grades(upright_platform(), cue)
 }

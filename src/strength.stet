@@ -92,9 +92,7 @@ pub spec fn every_tick_passes(platform: Platform, cue: Cue) -> Bool {
 }
 
 pub spec fn timing_passes(platform: Platform, cue: Cue, timing: Int) -> Bool {
-  0 <= timing <= Int.max_value()
-    and timed(cue, timing, platform.tick_hz) returns _
-    and every_tick_passes(platform, timed(cue, timing, platform.tick_hz))
+  every_tick_passes(platform, timings.played(cue, timing, platform.tick_hz))
 }
 
 pub spec fn passes_at(platform: Platform, cue: Cue, dial: Dial, strength: Percent) -> Bool {
@@ -153,13 +151,13 @@ fn highest_passing(
 // No strength of an effect can mend a tick whose readings that effect has no part in.
 fn fails_without(platform: Platform, cue: Cue, at: Size, tick: Int) -> Bool {
   require at < cue.layers.size, cue.windows.is_empty()
+  proved require 0 <= tick < cue.tick_count(platform.tick_hz), not tick_passes(platform, cue, tick)
 
   claim if result {
     every strength: Percent { not passes_at(platform, cue, :layer(at), strength) }
   }
 
-  if tick < 0 or cue.layers[at].plays_in(tick - 2, tick, platform.tick_hz) { return false }
-  if tick >= cue.tick_count(platform.tick_hz) or tick_passes(platform, cue, tick) { return false }
+  if cue.layers[at].plays_in(tick - 2, tick, platform.tick_hz) { return false }
 
   prove every strength: Percent { not passes_at(platform, cue, :layer(at), strength) } by {
     spec weaker = Dial.layer(at).turned_to(strength, cue)
@@ -224,8 +222,10 @@ pub fn suggest(
   }
 
   worst_case = timed(cue, worst_timing, platform.tick_hz)
+  worst_tick_fails = 0 <= worst_tick < worst_case.tick_count(platform.tick_hz)
+    and not tick_passes(platform, worst_case, worst_tick)
   for at in 0..cue.layers.size {
-    if fails_without(platform, worst_case, at, worst_tick) {
+    if worst_tick_fails and fails_without(platform, worst_case, at, worst_tick) {
       prove every lower: Percent { not passes_at(platform, cue, :layer(at), lower) } by {
         a_timing_decides(platform, cue, worst_timing, at, lower)
       }
@@ -247,16 +247,12 @@ proof fn a_timing_decides(platform: Platform, cue: Cue, timing: Int, at: Size, s
   require 0 <= timing < timings.combinations(cue.windows), timing <= Int.max_value()
   require at < cue.layers.size
 
-  claim if timed(cue, timing, platform.tick_hz) returns played
-      and passes_at(platform, cue, :layer(at), strength) {
+  spec played = timings.played(cue, timing, platform.tick_hz)
+  claim if passes_at(platform, cue, :layer(at), strength) {
     passes_at(platform, played, :layer(at), strength)
   }
 
-  if timed(cue, timing, platform.tick_hz) returns played
-      and passes_at(platform, cue, :layer(at), strength) {
-    a_strength_keeps_the_timing(cue, timing, at, strength, platform.tick_hz)
-    prove timing_passes(platform, Dial.layer(at).turned_to(strength, played), 0)
-  }
+  a_strength_keeps_the_timing(cue, timing, at, strength, platform.tick_hz)
 }
 
 // It makes no difference whether a timing is chosen before an effect is turned down, or after.
@@ -270,13 +266,23 @@ proof fn a_strength_keeps_the_timing(
   require at < cue.layers.size
 
   spec dial = Dial.layer(at)
-  claim if timed(cue, timing, tick_hz) returns before
-      and timed(dial.turned_to(strength, cue), timing, tick_hz) returns after {
-    identical(after, dial.turned_to(strength, before))
+  spec before = timings.played(cue, timing, tick_hz)
+  claim if dial.turned_to(strength, cue) returns turned
+      and dial.turned_to(strength, before) returns weaker {
+    identical(timings.played(turned, timing, tick_hz), weaker)
   }
 
-  if timed(cue, timing, tick_hz) returns before
-      and timed(dial.turned_to(strength, cue), timing, tick_hz) returns after {
+  if dial.turned_to(strength, cue) returns turned {
+    after = timings.played(turned, timing, tick_hz)
+    prove every other, layer in before.layers {
+      identical(after.layers[other], Layer {
+        ..layer,
+        strength: turned.layers[other].strength,
+        gives_way: after.layers[other].gives_way,
+      }) and layer.strength == cue.layers[other].strength
+    }
+
     handover.same_handovers(before.layers, after.layers, tick_hz)
+    prove every other, layer in before.layers { after.layers[other].gives_way == layer.gives_way }
   }
 }

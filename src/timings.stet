@@ -55,7 +55,9 @@ pub fn delayed_start(start: Seconds, ticks: Int, tick_hz: Positive) -> F64 {
   start + F64(ticks) / tick_hz
 }
 
-fn delayed(layer: Layer, ticks: [Int], tick_hz: Positive) -> Layer {
+pub fn delayed(layer: Layer, ticks: [Int], tick_hz: Positive) -> Layer {
+  claim identical(result, moved(layer, ticks, tick_hz))
+
   window = layer.window else return layer
   start = Seconds.of(delayed_start(layer.start, ticks[window], tick_hz))
     else panic("a sheet is refused if a start can be out of range")
@@ -67,6 +69,7 @@ fn delayed(layer: Layer, ticks: [Int], tick_hz: Positive) -> Layer {
 pub fn timed(cue: Cue, timing: Int, tick_hz: Positive) -> Cue {
   claim result.windows.is_empty() and result.name == cue.name and result.strength == cue.strength
   claim result.layers.size == cue.layers.size
+  claim identical(result, played(cue, timing, tick_hz))
   claim if cue.windows.is_empty() { identical(result, cue) }
   claim cue.windows.is_empty() or handover.are_marked(result.layers, tick_hz)
 
@@ -95,6 +98,32 @@ pub fn timed(cue: Cue, timing: Int, tick_hz: Positive) -> Cue {
   ticks = delays(cue.windows, timing)
   layers = cue.layers.map(layer => delayed(layer, ticks, tick_hz))
   Cue { name: cue.name, layers: handover.mark(layers, tick_hz), strength: cue.strength }
+}
+
+// Claims use these two for a timing that's graded without ever being built in full.
+pub spec fn played(cue: Cue, timing: Int, tick_hz: Positive) -> Cue {
+  claim result.layers.size == cue.layers.size and result.strength == cue.strength
+  claim cue.windows.is_empty() or handover.are_marked(result.layers, tick_hz)
+
+  if cue.windows.is_empty() { return cue }
+
+  ticks = digits(cue.windows, timing)
+  layers = cue.layers.map(layer => moved(layer, ticks, tick_hz))
+  marked = layers.map(layer => Layer {
+    ..layer,
+    gives_way: any later in layers { handover.takes_last_tick(layer, later, tick_hz) },
+  })
+
+  handover.same_handovers(layers, marked, tick_hz)
+  Cue { name: cue.name, layers: marked, strength: cue.strength }
+}
+
+pub spec fn moved(layer: Layer, ticks: [Int], tick_hz: Positive) -> Layer {
+  window = layer.window else return layer
+  delay = ticks.get(window) else return layer
+  if not (Int.min_value() <= delay <= Int.max_value()) { return layer }
+  start = Seconds.of(delayed_start(layer.start, delay, tick_hz)) else return layer
+  Layer { ..layer, start, window: none }
 }
 
 spec fn number_of(windows: [Window], ticks: [Int]) -> Int {

@@ -53,7 +53,7 @@ pub fn check(platform: Platform, cue: Cue, step: Step = 1) -> Verdict {
 
   // A cue passes exactly when every leg is within all of its limits at every tick of every timing.
   claim result.passes() == every timing in 0..timings.count(cue.windows) {
-    has_no_fault(platform, timed(cue, timing, hz))
+    has_no_fault(platform, timings.played(cue, timing, hz))
   }
 
   claim result.survey is not some(counted) or result.passes() == (counted.failed == 0)
@@ -88,10 +88,10 @@ pub fn check(platform: Platform, cue: Cue, step: Step = 1) -> Verdict {
 
   prove every timing in 0..timings.combinations(cue.windows) {
     if strength.timing_passes(platform, cue, timing) {
-      has_no_fault(platform, timed(cue, timing, hz))
+      has_no_fault(platform, timings.played(cue, timing, hz))
     }
   } by {
-    tests_agree(platform, timed(cue, timing, hz))
+    tests_agree(platform, timings.played(cue, timing, hz))
   }
 
   worst = strain.find_worst(platform, shown)
@@ -152,14 +152,14 @@ pub proof fn no_timing_is_worse(
   claim if check(platform, cue) returns verdict
       and timed(cue, timing, platform.tick_hz) returns played {
     if 0 <= tick < played.tick_count(platform.tick_hz)
-        and grade.worst_share(platform, cue, timing) returns _ {
+        and grade.worst_share(platform, timings.played(cue, timing, platform.tick_hz)) returns _ {
       not (strain.share_at(platform, played, leg, limit, tick) > (verdict.worst?.share else 0.0))
         or (strength.timing_passes(platform, cue, timing) and not verdict.passes())
     }
   }
 
   if check(platform, cue) returns verdict
-      and grade.worst_share(platform, cue, timing) returns share {
+      and grade.worst_share(platform, timings.played(cue, timing, platform.tick_hz)) returns share {
     // The survey has already compared this timing's worst leg with the one that's shown.
     prove share <= (verdict.worst?.share else 0.0)
       or (strength.timing_passes(platform, cue, timing) and not verdict.passes())
