@@ -3,14 +3,13 @@
 // Most of a long cue is the same in every timing. So the effects that stay put are measured once,
 // as a backdrop. A timing only measures the ticks that its other effects touch, and only visits the
 // effects that play there.
-import ./cue { Cue, Layer, neutral_leaves_a_sum, sum_of }
-import ./handover { takes_last_tick }
+import ./cue { Cue, Layer }
+import ./handover
 import ./input { Positive }
 import ./motion { Reading }
 import ./nearby { Excerpt, Index }
 import ./platform { Lengths, Platform, leg_count }
 import ./player { Player }
-import ./pose { Pose }
 import ./strain { Share }
 import ./strength { tick_passes }
 import ./timings
@@ -256,87 +255,28 @@ proof fn backdrop_is_exact(cue: Cue, fixed: Cue, timed: Cue, tick: Int, tick_hz:
 
   claim identical(fixed.pose_at(tick, tick_hz), timed.pose_at(tick, tick_hz))
 
-  kept = cue.layers.filter(layer => layer.window is none)
-  poses = timed.layers.map(layer => layer.pose_at(tick, tick_hz))
-  prove every at, layer in cue.layers {
-    identical(
-      poses[at],
-      if layer.window is none { pose_among(layer, kept, tick, tick_hz) } else { pose.neutral },
-    )
-  } by {
-    same_pose(cue, timed, at, tick, tick_hz)
+  positions = staying(cue.layers)
+  prove every at, position in positions {
+    identical(cue.layers.filter(layer => layer.window is none)[at], cue.layers[position])
   }
 
-  moving_layers_add_nothing(cue.layers, poses, kept, tick, tick_hz)
-  handover.same_handovers(kept, fixed.layers, tick_hz)
-  prove every at, layer in kept {
-    identical(fixed.layers[at].pose_at(tick, tick_hz), pose_among(layer, kept, tick, tick_hz))
-  }
+  prove nearby.is_part_of(timed, fixed, positions, tick_hz)
+  nearby.part_is_exact(timed, fixed, positions, tick, tick_hz)
 }
 
-// Returns what a layer adds in a cue of these layers.
-spec fn pose_among(layer: Layer, layers: [Layer], tick: Int, tick_hz: Positive) -> Pose {
-  if not (Int.min_value() <= tick <= Int.max_value()) { return pose.neutral }
-  gives_way = any later in layers { takes_last_tick(layer, later, tick_hz) }
-  Layer { ..layer, gives_way }.pose_at(tick, tick_hz)
-}
-
-proof fn same_pose(cue: Cue, timed: Cue, at: Int, tick: Int, tick_hz: Positive) {
-  require Int.min_value() <= tick <= Int.max_value(), is_timing_of(cue, timed, tick_hz)
-  require 0 <= at < cue.layers.size
-  require every other, layer in cue.layers {
-    layer.window is none or not timed.layers[other].plays_in(tick, tick, tick_hz)
+// Returns the positions of the layers that stay put.
+spec fn staying(layers: [Layer]) -> [Int] {
+  spec kept = layers.filter(layer => layer.window is none)
+  claim nearby.is_rising(result) and result.size == kept.size
+  claim every at, position in result {
+    0 <= position < layers.size
+      and layers[position].window is none
+      and identical(kept[at], layers[position])
   }
 
-  spec own = cue.layers[at]
-  spec kept = cue.layers.filter(layer => layer.window is none)
-  claim identical(
-    timed.layers[at].pose_at(tick, tick_hz),
-    if own.window is none { pose_among(own, kept, tick, tick_hz) } else { pose.neutral },
-  )
+  claim every at, layer in layers { layer.window is not none or result.has(at) }
 
-  if own.window is none and tick == own.last_tick(tick_hz) {
-    prove every other, later in cue.layers {
-      takes_last_tick(timed.layers[at], timed.layers[other], tick_hz)
-        == (later.window is none and takes_last_tick(own, later, tick_hz))
-    }
-
-    prove timed.layers[at].gives_way == any later in kept { takes_last_tick(own, later, tick_hz) }
-  }
-}
-
-proof fn moving_layers_add_nothing(
-  layers: [Layer],
-  poses: [Pose],
-  kept: [Layer],
-  tick: Int,
-  tick_hz: Positive,
-) {
-  require poses.size == layers.size
-  require every at, layer in layers {
-    identical(
-      poses[at],
-      if layer.window is none { pose_among(layer, kept, tick, tick_hz) } else { pose.neutral },
-    )
-  }
-
-  claim identical(
-    sum_of(
-      layers
-        .filter(layer => layer.window is none)
-        .map(layer => pose_among(layer, kept, tick, tick_hz))
-    ),
-    sum_of(poses),
-  )
-
-  if layers.size > 0 {
-    moving_layers_add_nothing(
-      layers[..layers.size - 1],
-      poses[..poses.size - 1],
-      kept,
-      tick,
-      tick_hz,
-    )
-    neutral_leaves_a_sum(poses[..poses.size - 1])
-  }
+  last = layers.last() else return []
+  earlier = staying(layers[..layers.size - 1])
+  if last.window is none { earlier + [layers.size - 1] } else { earlier }
 }

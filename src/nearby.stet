@@ -136,7 +136,7 @@ spec fn same_ticks(a: Layer, b: Layer, tick_hz: Positive) -> Bool {
   a.first_tick(tick_hz) == b.first_tick(tick_hz) and a.last_tick(tick_hz) == b.last_tick(tick_hz)
 }
 
-proof fn same_length(index: Index, whole: Cue, part: Cue, kept: [Size], tick_count: Int) {
+proof fn same_length(index: Index, whole: Cue, part: Cue, kept: [Int], tick_count: Int) {
   spec hz = index.tick_hz
 
   require is_part_of(whole, part, kept, hz), whole.layers.size == index.cue.layers.size
@@ -265,21 +265,21 @@ fn in_order(positions: [Size]) -> List<Size> {
   Set.of(positions).keys().sorted()
 }
 
-spec fn is_rising(positions: [Size]) -> Bool {
+pub spec fn is_rising(positions: [Int]) -> Bool {
   every later in 0..positions.size {
     every earlier in 0..later { positions[earlier] < positions[later] }
   }
 }
 
 // The second cue has just the layers at these positions, with their handovers to each other.
-spec fn is_part_of(whole: Cue, part: Cue, kept: [Size], tick_hz: Positive) -> Bool {
+pub spec fn is_part_of(whole: Cue, part: Cue, kept: [Int], tick_hz: Positive) -> Bool {
   part.strength == whole.strength
     and part.layers.size == kept.size
     and is_rising(kept)
     and are_marked(whole.layers, tick_hz)
     and are_marked(part.layers, tick_hz)
     and every at, position in kept {
-      position < whole.layers.size and identical(part.layers[at], Layer {
+      0 <= position < whole.layers.size and identical(part.layers[at], Layer {
         ..whole.layers[position],
         gives_way: part.layers[at].gives_way,
       })
@@ -288,7 +288,7 @@ spec fn is_part_of(whole: Cue, part: Cue, kept: [Size], tick_hz: Positive) -> Bo
 
 // While the effects that are left out are silent, a part has exactly the whole cue's pose,
 // handovers and all.
-proof fn part_is_exact(whole: Cue, part: Cue, kept: [Size], tick: Int, tick_hz: Positive) {
+pub proof fn part_is_exact(whole: Cue, part: Cue, kept: [Int], tick: Int, tick_hz: Positive) {
   require Int.min_value() <= tick <= Int.max_value(), is_part_of(whole, part, kept, tick_hz)
   require every at, layer in whole.layers {
     kept.has(at) or not layer.plays_in(tick, tick, tick_hz)
@@ -305,7 +305,7 @@ proof fn part_is_exact(whole: Cue, part: Cue, kept: [Size], tick: Int, tick_hz: 
   the_rest_add_nothing(all_poses, kept_poses, kept)
 }
 
-proof fn same_pose(whole: Cue, part: Cue, kept: [Size], at: Int, tick: Int, tick_hz: Positive) {
+proof fn same_pose(whole: Cue, part: Cue, kept: [Int], at: Int, tick: Int, tick_hz: Positive) {
   require Int.min_value() <= tick <= Int.max_value(), is_part_of(whole, part, kept, tick_hz)
   require every other, layer in whole.layers {
     kept.has(other) or not layer.plays_in(tick, tick, tick_hz)
@@ -330,10 +330,10 @@ proof fn same_pose(whole: Cue, part: Cue, kept: [Size], at: Int, tick: Int, tick
   }
 }
 
-proof fn the_rest_add_nothing(all: [Pose], some_of: [Pose], kept: [Size]) {
+proof fn the_rest_add_nothing(all: [Pose], some_of: [Pose], kept: [Int]) {
   require some_of.size == kept.size, is_rising(kept)
   require every at, position in kept {
-    position < all.size and identical(some_of[at], all[position])
+    0 <= position < all.size and identical(some_of[at], all[position])
   }
 
   require every at, each in all { kept.has(at) or identical(each, pose.neutral) }
