@@ -1074,3 +1074,28 @@ test "the table has a neutral first and last row that are timed to five decimals
     expect run_command("platform.json cues.json --table Jolt") == CommandResult { stdout: expected }
   })
 }
+
+test "a start of a billion seconds is refused, and no cue is checked" with scenarios {
+  cues = `
+    {"name": "Fine", "effects": [{"file": "bump.csv"}]},
+    {"name": "Far off", "effects": [{"file": "bump.csv", "start_s": 1000000000}]}
+    `
+  with_example(50, cues, () => {
+    write_file("bump.csv", "time_s,heave_mm\n0,0\n0.1,10\n0.2,0\n")
+    result = run_command("platform.json cues.json")
+    expect result.exit_code == 2 and result.stdout == ""
+    expect result.stderr.contains("Far off") and result.stderr.contains("ticks")
+  })
+}
+
+test "an effect that's timed in microseconds is refused, even for a table" with scenarios {
+  cues = `
+    {"name": "Microseconds", "effects": [{"file": "micro.csv"}]}
+    `
+  with_example(50, cues, () => {
+    write_file("micro.csv", "time_s,heave_mm\n0,0\n2000000,10\n4000000,0\n")
+    result = run_command("platform.json cues.json --table Microseconds")
+    expect result.exit_code == 2 and result.stdout == ""
+    expect result.stderr.contains("Microseconds") and result.stderr.contains("ticks")
+  })
+}
