@@ -9,6 +9,7 @@ import ./input { Mistake, Positive }
 import ./platform { Platform }
 import ./platform_file
 import ./sheet { CueEntry, Sheet }
+import ./timings
 
 // The message names the file.
 pub data BadInput { message: Text }
@@ -66,6 +67,15 @@ pub fn LocatedSheet.load_cues(self, tick_hz: Positive) -> List<Cue> {
 
   claim if succeeds {
     every cue in result { handover.are_marked(cue.layers, tick_hz) }
+  }
+
+  // No timing of any cue is too long to check.
+  claim if succeeds {
+    every cue in result {
+      every timing in 0..timings.combinations(cue.windows) {
+        timings.played(cue, timing, tick_hz).tick_count(tick_hz) <= 100_000_000
+      }
+    }
   }
 
   var effects = Map<Text, Frozen<Effect>>()

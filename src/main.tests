@@ -233,6 +233,39 @@ test "a cue with too many timings is refused before any cue is reported" with sc
   })
 }
 
+// A cue's length is made of its effect's start, its last row's time and its window, in half ticks.
+type HalfTicks = Int where 1 <= it <= 199_000_000
+type Delay = Int where 0 <= it <= 900
+type Excess = Int where -4 <= it <= 4
+
+test "a sheet is refused exactly when some timing of a cue has over 100,000,000 ticks" (
+  last_row: HalfTicks,
+  delay: Delay,
+  excess: Excess,
+) with scenarios {
+  hz = each(0.5, 64.0)
+  start = 2 * (100_000_000 - 3 - delay) - last_row + excess
+  fields = "\"file\": \"long.csv\", \"start_s\": {F64(start) / 2.0 / hz}"
+  effects = each(
+    "\{\"file\": \"long.csv\", \"start_s\": {F64(start + 2 * delay) / 2.0 / hz}}",
+    "\{{fields}, \"latest_start_s\": {F64(start + 2 * delay) / 2.0 / hz}}",
+    "\{\"file\": \"bump.csv\", \"latest_start_s\": {F64(delay) / hz}}, \{{fields}, \"moves_with\": 1}",
+  )
+
+  // Asking for the other cue's table reads the whole sheet, without going through this one's ticks.
+  other = `{"file": "bump.csv", "latest_start_s": 4}`
+  with_cues("{bump}, \{\"name\": \"Long\", \"effects\": [{effects}, {other}]}", () => {
+    write_file("rig.json", upright_platform_json.replace(": 10,", ": {hz},"))
+    write_file("show/long.csv", "time_s,heave_mm\n0,0\n{F64(last_row) / 2.0 / hz},0\n")
+    result = run_on_cues("--table Bump")
+    if excess >= 2 {
+      expect result == refusal(`show/cues.json: the cue "Long" has more than 100,000,000 ticks`)
+    } else {
+      expect result.exit_code == 0 and result.stderr == ""
+    }
+  })
+}
+
 test "a file that's missing or wrong is named" with scenarios {
   with_cues(bump, () => {
     expect run_command("none.json show/cues.json") == refusal("none.json: no such file or folder")
