@@ -67,8 +67,8 @@
 - A `latest_start_s` that equals `start_s` is a window with one start, and gets a window's lines.
 - A sheet is refused for a `latest_start_s` that's at all before `start_s`, an effect with both that and
   `moves_with`, a `moves_with` that isn't the number of an effect with a window, or a `null` in either.
-  It's refused too for a cue with over a million timings, or with a timing whose start couldn't be
-  written in a sheet, being beyond a billion seconds.
+  It's refused too for a cue with over a million timings, with a timing of over 100,000,000 ticks, or
+  with a timing whose start couldn't be written in a sheet, being beyond a billion seconds.
 - There's a suggestion for the whole cue, and one for each effect that can mend it alone. Each is one
   strength, and not a range: the highest multiple of the step that's below the sheet's strength, is above
   0% and passes. With no `--step`, the step is 1.

@@ -136,6 +136,9 @@ a `name` and its `effects`. An effect has a `file`, named from the sheet's folde
 `start_s`, and either a `latest_start_s` or a `moves_with`. A cue and an effect may each have a
 `strength_percent`, a whole number from 1 to 100.
 
+A cue may have up to 100,000,000 ticks, counted as the report counts them. If any timing of any cue has
+more, the sheet is refused and nothing is checked, even with `--table`.
+
 **An effect** is CSV, with a `time_s` column and any of `surge_mm`, `sway_mm`, `heave_mm` (along x, y
 and z), `roll_deg`, `pitch_deg` and `yaw_deg` (about them). Each is an offset from neutral.
 
@@ -175,6 +178,8 @@ These are proved, whenever the files are accepted and the check finishes.
 
 - No cue or effect of the sheet is left out, and each keeps its start, its strength and its window. That
   an effect gets the rows of the file that it names is only tested.
+- No timing of an accepted cue has more than 100,000,000 ticks. That a cue within the limit is accepted is
+  only tested.
 - A cue passes exactly when every leg is within all of its limits at every tick of every timing. A cue
   with no window has one timing. A sheet passes exactly when all of its cues do.
 - Before and after a cue, every leg stands still at its neutral length, which is within its limits.
@@ -183,8 +188,7 @@ These are proved, whenever the files are accepted and the check finishes.
   is at neutral and within two thousandths of a tick of the row next to it. That the tick is one of the
   effect's, and isn't also its other end's, is only tested.
 - At a handover, no tick is skipped, and a tick that both effects would play gets only the later one. The
-  earlier one plays all of its other ticks. This is for cues of up to a trillion ticks. Whether two
-  effects make a handover is only tested.
+  earlier one plays all of its other ticks. Whether two effects make a handover is only tested.
 
 **Findings and the worst leg**
 
@@ -236,6 +240,6 @@ The rest is only tested:
 | Refusing a mistake in a file | By hand, for each column of an effect and each limit, and for the other fields |
 
 A file is refused at run time if a number is out of range, or if an effect has fewer than two rows or
-times that don't rise. Three more things are checked at run time, and not proved: that a failing cue has
-a worst leg, that every timing's starts are in range, and that no timing lasts longer than the one with
-the latest starts. If one were false, the program would stop with a panic. No input is known to do that.
+times that don't rise. Two more things are checked at run time, and not proved: that a failing cue has
+a worst leg, and that every timing's starts are in range. If one were false, the program would stop with
+a panic. No input is known to do that.

@@ -56,6 +56,9 @@ spec fn is_as_listed(cue: Cue, entry: CueEntry) -> Bool {
     }
 }
 
+// This limit comes from the spec.
+const max_ticks = 100_000_000
+
 // Reads each effect once, however many cues play it.
 pub fn LocatedSheet.load_cues(self, tick_hz: Positive) -> List<Cue> {
   // No cue or effect of the sheet is left out, and each keeps its start, its strength and the
@@ -94,12 +97,19 @@ pub fn LocatedSheet.load_cues(self, tick_hz: Positive) -> List<Cue> {
       }
     })
 
-    Cue {
+    cue = Cue {
       name: entry.name,
       strength: entry.strength_percent,
       layers: handover.mark(layers, tick_hz),
       windows,
     }
+
+    if timings.most_ticks(cue, tick_hz) > max_ticks {
+      problem = "has more than {max_ticks.with_commas()} ticks"
+      fail BadInput { message: "{@name}: the cue \"{cue.name}\" {problem}" }
+    }
+
+    cue
   })
 }
 

@@ -55,7 +55,7 @@ pub fn each_timing(platform: Platform, cue: Cue) -> List<Grade> {
   }
 
   count = timings.count(cue.windows)
-  longest = timings.timed(cue, count - 1, platform.tick_hz).tick_count(platform.tick_hz)
+  longest = timings.most_ticks(cue, platform.tick_hz)
   backdrop = measure_backdrop(platform, without_moving(cue, platform.tick_hz), longest)
   index = Index(cue, platform.tick_hz)
   List.filled_by(count, timing => grade_timing(platform, index, timing, backdrop))

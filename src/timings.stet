@@ -1,6 +1,6 @@
 // A timing is one choice of start for each of a cue's windows. They're numbered from 0, in order of
 // the first window's start, then of the second's, and so on. A cue with no window has one.
-import ./cue { Cue, Layer, Window }
+import ./cue { Cue, Layer, Window, tick_tolerance }
 import ./handover
 import ./input { Positive, Seconds }
 
@@ -98,6 +98,86 @@ pub fn timed(cue: Cue, timing: Int, tick_hz: Positive) -> Cue {
   ticks = delays(cue.windows, timing)
   layers = cue.layers.map(layer => delayed(layer, ticks, tick_hz))
   Cue { name: cue.name, layers: handover.mark(layers, tick_hz), strength: cue.strength }
+}
+
+// Returns the ticks of the longest timing, which is the one with the latest starts.
+pub fn most_ticks(cue: Cue, tick_hz: Positive) -> Int {
+  claim every timing in 0..combinations(cue.windows) {
+    played(cue, timing, tick_hz).tick_count(tick_hz) <= result
+  }
+
+  claim result == played(cue, combinations(cue.windows) - 1, tick_hz).tick_count(tick_hz)
+
+  last = count(cue.windows) - 1
+  latest = timed(cue, last, tick_hz)
+  proof last_has_the_latest_starts(cue.windows)
+  prove every timing in 0..combinations(cue.windows) {
+    every at, layer in played(cue, timing, tick_hz).layers {
+      layer.last_tick(tick_hz) <= latest.layers[at].last_tick(tick_hz)
+    }
+  } by {
+    if not cue.windows.is_empty() {
+      a_delay_ends_no_sooner(
+        cue.layers[at],
+        digits(cue.windows, timing),
+        digits(cue.windows, last),
+        layer,
+        latest.layers[at],
+        tick_hz,
+      )
+    }
+  }
+
+  latest.tick_count(tick_hz)
+}
+
+proof fn last_has_the_latest_starts(windows: [Window]) {
+  claim every at, window in windows {
+    digits(windows, combinations(windows) - 1)[at] == window.start_count - 1
+  }
+
+  if windows.size > 0 {
+    earlier = windows[..windows.size - 1]
+    base = windows[windows.size - 1].start_count
+    prove (combinations(earlier) * base - 1) / base == combinations(earlier) - 1
+    prove (combinations(earlier) * base - 1) % base == base - 1
+    last_has_the_latest_starts(earlier)
+  }
+}
+
+proof fn a_delay_ends_no_sooner(
+  layer: Layer,
+  ticks: [Int],
+  most: [Int],
+  early: Layer,
+  late: Layer,
+  tick_hz: Positive,
+) {
+  require ticks.size == most.size,
+    every at, delay in ticks { 0 <= delay <= most[at] <= Int.max_value() }
+  require identical(early.effect, layer.effect), identical(late.effect, layer.effect)
+  require identical(early.start, moved(layer, ticks, tick_hz).start)
+  require if layer.window is some(window) {
+    window < most.size
+      and identical(F64(late.start), delayed_start(layer.start, most[window], tick_hz))
+  } else {
+    identical(late.start, layer.start)
+  }
+
+  claim early.last_tick(tick_hz) <= late.last_tick(tick_hz)
+
+  if layer.window is some(window) {
+    prove 0.0 <= F64(ticks[window]) <= F64(most[window])
+    prove 0.0 <= F64(ticks[window]) / tick_hz <= F64(most[window]) / tick_hz
+    prove layer.start
+      <= delayed_start(layer.start, ticks[window], tick_hz)
+      <= delayed_start(layer.start, most[window], tick_hz)
+  }
+
+  prove early.start <= late.start
+  prove early.ends(tick_hz) <= late.ends(tick_hz)
+  prove (early.ends(tick_hz) + tick_tolerance).floor()
+    <= (late.ends(tick_hz) + tick_tolerance).floor()
 }
 
 // Claims use these two for a timing that's graded without ever being built in full.
