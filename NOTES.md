@@ -2,10 +2,9 @@
 
 ## Open questions about the spec
 
-- **What should `--step` suggest when the rounded-down strength fails?** That can happen where effects
-  cancel each other: if an effect passes only from 51% to 70%, steps of 25 round it to 50%. The ticket
-  says to round down, but rule 4 comes first. So the suggestion is the next lower multiple that passes,
-  and it's left out if there's none. The report doesn't say that this happened.
+- **Does an effect that moves only between ticks also get the warning about its window?** The ticket says
+  that it gets "just that warning", but also that every window that begins between ticks is warned of,
+  after the effect's "other warning". It gets both, and only the warning about going further is left out.
 
 ## Rules that must always hold
 
@@ -71,7 +70,8 @@
   with a timing whose start couldn't be written in a sheet, being beyond a billion seconds.
 - There's a suggestion for the whole cue, and one for each effect that can mend it alone. Each is one
   strength, and not a range: the highest multiple of the step that's below the sheet's strength, is above
-  0% and passes. With no `--step`, the step is 1.
+  0% and passes. With no `--step`, the step is 1. The report doesn't say if a higher multiple was passed
+  over because it fails.
 - If `--step` is given twice, only the last one is read, as with `--table`.
 - A cue's strength multiplies its effects' own. A suggestion replaces the strength in the sheet, has no
   safety margin, and says nothing about lower strengths, which can fail if effects cancel each other.
