@@ -255,13 +255,7 @@ proof fn backdrop_is_exact(cue: Cue, fixed: Cue, timed: Cue, tick: Int, tick_hz:
 
   claim identical(fixed.pose_at(tick, tick_hz), timed.pose_at(tick, tick_hz))
 
-  positions = staying(cue.layers)
-  prove every at, position in positions {
-    identical(cue.layers.filter(layer => layer.window is none)[at], cue.layers[position])
-  }
-
-  prove nearby.is_part_of(timed, fixed, positions, tick_hz)
-  nearby.part_is_exact(timed, fixed, positions, tick, tick_hz)
+  nearby.part_is_exact(timed, fixed, staying(cue.layers), tick, tick_hz)
 }
 
 // Returns the positions of the layers that stay put.

@@ -42,7 +42,6 @@ pub fn Index.new(cue: Cue, tick_hz: Positive) -> Index {
 
   var moving = List<Size>(), by_block = ByBlock(), fixed_tick_count = 3
   for at, layer in cue.layers {
-    invariant every seen in moving { seen < at and cue.layers[seen].window is not none }
     invariant every seen in 0..at {
       if cue.layers[seen].window is none {
         is_listed(by_block, seen, cue.layers[seen], tick_hz)
@@ -77,8 +76,8 @@ fn list_in_blocks(edit by_block: ByBlock, at: Size, first: Int, last: Int) {
   }
 }
 
-// This is the part of a timing that its moving effects have a part in. Its cue has only the effects
-// that the readings of the touched ticks need, and its count of ticks is that of the whole timing.
+// The touched ticks are those whose readings a moving effect has a part in. The cue has only the
+// effects that those readings need, but the count of ticks is that of the whole timing.
 pub data Excerpt { cue: Cue, touched: Set<Int>, tick_count: Int }
 
 pub fn Index.excerpt(self, timing: Int) -> Excerpt {
@@ -110,12 +109,6 @@ pub fn Index.excerpt(self, timing: Int) -> Excerpt {
       ..moved(@cue.layers[at], delays, @tick_hz),
       gives_way: layer.gives_way,
     })
-  }
-
-  prove is_part_of(whole, part, kept, @tick_hz)
-  prove every at, position in @moving { same_ticks(moving[at], whole.layers[position], @tick_hz) }
-  prove every at, layer in @cue.layers {
-    if layer.window is none { same_ticks(layer, whole.layers[at], @tick_hz) }
   }
 
   proof same_length(self, whole, part, kept, tick_count)
@@ -153,10 +146,6 @@ proof fn same_length(index: Index, whole: Cue, part: Cue, kept: [Int], tick_coun
   }
 
   prove every position in kept { whole.layers[position].last_tick(hz) + 3 <= tick_count }
-  prove every at, layer in index.cue.layers { layer.window is none or kept.has(at) }
-  prove every layer in whole.layers { layer.last_tick(hz) + 3 <= tick_count }
-  prove index.fixed_tick_count <= whole.tick_count(hz)
-  prove part.tick_count(hz) <= whole.tick_count(hz)
 }
 
 proof fn touches_each_mover(index: Index, whole: Cue, moving: [Layer], touched: Set<Int>) {
@@ -171,8 +160,6 @@ proof fn touches_each_mover(index: Index, whole: Cue, moving: [Layer], touched: 
   }
 
   claim every layer in moving { layer.last_tick(hz) + 3 <= whole.tick_count(hz) }
-
-  prove every position in index.moving { is_touched(touched, whole.layers[position], hz) }
 }
 
 // An effect has a part in the readings of its own ticks, and of the two after them.
@@ -218,7 +205,6 @@ fn Index.near(self, moving: [Layer]) -> List<Size> {
 
   var found = copy @moving
   for done, mover in moving {
-    invariant every at in @moving { found.has(at) }
     invariant every seen in moving[..done] {
       every tick in seen.first_tick(@tick_hz) - 2..seen.last_tick(@tick_hz) + 3 {
         @has_all_at(found, tick)
@@ -247,7 +233,6 @@ fn Index.playing_in(self, first: Int, last: Int) -> List<Size> {
   }
 
   prove every tick in first..last + 1 { @has_all_at(listed, tick) } by {
-    prove first / block_ticks <= tick / block_ticks <= last / block_ticks
     prove every at, layer in @cue.layers {
       if layer.window is none and layer.first_tick(@tick_hz) <= tick <= layer.last_tick(@tick_hz) {
         @by_block.get(tick / block_ticks) is some(own) and own.has(at)

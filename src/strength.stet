@@ -133,7 +133,6 @@ fn highest_passing(
     if strength % step != 0 { continue }
     weaker = dial.turned_to(strength, copy cue)  // The copy shares its effects.
     if next_failing_tick(platform, timed(weaker, timing, platform.tick_hz), tick) is some(failing) {
-      prove not timing_passes(platform, weaker, timing)
       tick = failing
       continue
     }
@@ -283,6 +282,5 @@ proof fn a_strength_keeps_the_timing(
     }
 
     handover.same_handovers(before.layers, after.layers, tick_hz)
-    prove every other, layer in before.layers { after.layers[other].gives_way == layer.gives_way }
   }
 }

@@ -136,13 +136,7 @@ proof fn last_has_the_latest_starts(windows: [Window]) {
     digits(windows, combinations(windows) - 1)[at] == window.start_count - 1
   }
 
-  if windows.size > 0 {
-    earlier = windows[..windows.size - 1]
-    base = windows[windows.size - 1].start_count
-    prove (combinations(earlier) * base - 1) / base == combinations(earlier) - 1
-    prove (combinations(earlier) * base - 1) % base == base - 1
-    last_has_the_latest_starts(earlier)
-  }
+  if windows.size > 0 { last_has_the_latest_starts(windows[..windows.size - 1]) }
 }
 
 proof fn a_delay_ends_no_sooner(

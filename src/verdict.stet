@@ -81,6 +81,7 @@ pub fn check(platform: Platform, cue: Cue, step: Step = 1) -> Verdict {
     not strength.tick_passes(platform, shown, first.first_tick)
   }
 
+  // So it has no findings exactly when every timing passes.
   prove found.is_empty() == strength.timing_passes(platform, cue, worst_timing)
   prove found.is_empty() == every timing in 0..timings.combinations(cue.windows) {
     strength.timing_passes(platform, cue, timing)
