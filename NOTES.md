@@ -2,9 +2,7 @@
 
 ## Open questions about the spec
 
-- **Does an effect that moves only between ticks also get the warning about its window?** The ticket says
-  that it gets "just that warning", but also that every window that begins between ticks is warned of,
-  after the effect's "other warning". It gets both, and only the warning about going further is left out.
+There are none.
 
 ## Rules that must always hold
 
@@ -45,7 +43,8 @@
   thousandths of a tick of the row next to it could hide that row. So if it's away from neutral, on a tick
   or not, the effect is refused. If it's at neutral, the tick's pose is on the straight line between rows.
 - A cue's report warns of each effect that moves, but is at neutral at every tick (to 0.001 mm or
-  degree, at full strength). It isn't also warned of going further between ticks.
+  degree, at full strength). It isn't also warned of going further between ticks, but it is warned of a
+  window that begins between ticks.
 - Warnings go in order of effect. The one about a window that begins between ticks follows either of the
   others, and only goes to the effect that has the `latest_start_s`, not to those that move with it.
 - A row that's exactly on a tick is checked there, so it's never warned of. Any other is compared with the
