@@ -6,12 +6,12 @@
 import ./cue { Cue, Layer }
 import ./handover
 import ./input { Positive }
-import ./motion { Reading }
+import ./motion
 import ./nearby { Excerpt, Index }
-import ./platform { Lengths, Platform, leg_count }
+import ./passing { are_within, tick_passes, timing_passes }
+import ./platform { Platform }
 import ./player { Player }
 import ./strain { Share }
-import ./strength { tick_passes }
 import ./timings
 
 // The share is the worst leg's, or 0 if no leg moves.
@@ -50,7 +50,7 @@ pub fn each_timing(platform: Platform, cue: Cue) -> List<Grade> {
   // Each timing has the grade that going through all of its ticks would give.
   claim result.size == timings.count(cue.windows)
   claim every timing, each in result {
-    each.fails == not strength.timing_passes(platform, cue, timing)
+    each.fails == not timing_passes(platform, cue, timing)
       and each.share == worst_share(platform, timings.played(cue, timing, platform.tick_hz))
   }
 
@@ -95,7 +95,7 @@ fn measure_backdrop(platform: Platform, fixed: Cue, tick_count: Int) -> Backdrop
     }
 
     readings = player.readings_at(tick)
-    passes = strength.are_within(platform, readings)
+    passes = are_within(platform, readings)
     share = strain.largest_share(platform, neutral_lengths, readings)
     prove share == strain.largest_share_at(platform, fixed, tick)
     if not passes { failing_ticks.push(tick) }
@@ -113,7 +113,7 @@ fn grade_timing(platform: Platform, index: Index, timing: Int, backdrop: Backdro
   proved require timing >= 0
   proved require is_backdrop_of(cue, backdrop.cue, platform.tick_hz), backdrop.is_measured(platform)
 
-  claim result.fails == not strength.timing_passes(platform, cue, timing)
+  claim result.fails == not timing_passes(platform, cue, timing)
   claim result.share == worst_share(platform, timings.played(cue, timing, platform.tick_hz))
 
   Excerpt { cue: part, touched, tick_count } = index.excerpt(timing)
@@ -184,7 +184,7 @@ fn measure_ticks(platform: Platform, timed: Cue, ticks: Set<Int>) -> Grade {
   var grade = Grade { fails: false, share: 0.0 }, player = Player(platform, timed)
   for tick in ticks {
     readings = player.readings_at(tick)
-    passes = strength.are_within(platform, readings)
+    passes = are_within(platform, readings)
     share = strain.largest_share(platform, neutral_lengths, readings)
     prove passes == tick_passes(platform, timed, tick)
     prove share == strain.largest_share_at(platform, timed, tick)

@@ -1,8 +1,7 @@
 // Finds where one effect of a cue carries on from another, so that their pose isn't counted twice.
-import ./cue { Cue, Layer, Percent, is_same_moment }
+import ./cue { Cue, Layer, is_same_moment }
 import ./input { Positive }
 import ./pose
-import ./strength { Dial }
 
 // Strengths play no part in this, so a cue that's turned down keeps its handovers.
 fn hands_over(earlier: Layer, later: Layer, tick_hz: Positive) -> Bool {
@@ -115,22 +114,6 @@ pub proof fn same_handovers(before: [Layer], after: [Layer], tick_hz: Positive) 
     every other, later in before {
       takes_last_tick(layer, later, tick_hz) == takes_last_tick(after[at], after[other], tick_hz)
     }
-  }
-}
-
-// A strength that's tried has the handovers that the sheet would give if it were written there.
-pub proof fn a_strength_keeps_the_marks(
-  cue: Cue,
-  dial: Dial,
-  strength: Percent,
-  tick_hz: Positive,
-) {
-  require are_marked(cue.layers, tick_hz)
-
-  claim if dial.turned_to(strength, cue) returns turned { are_marked(turned.layers, tick_hz) }
-
-  if dial.turned_to(strength, cue) returns turned {
-    same_handovers(cue.layers, turned.layers, tick_hz)
   }
 }
 

@@ -2,9 +2,8 @@
 import ./cue { Cue, Layer, Percent, silent_strength_is_ignored }
 import ./handover
 import ./input { Positive }
-import ./limit
-import ./motion { Reading }
-import ./platform { Platform, leg_count }
+import ./passing { are_within, tick_passes, timing_passes }
+import ./platform { Platform }
 import ./player { Player }
 import ./survey
 import ./timings { timed }
@@ -45,25 +44,6 @@ pub fn Dial.turned_to(self, strength: Percent, take cue: Cue) -> Cue {
   cue
 }
 
-pub fn tick_passes(platform: Platform, cue: Cue, tick: Int) -> Bool {
-  claim result == every leg in 0..leg_count {
-    limit.is_within(motion.readings_at(platform, cue, tick)[leg], platform.legs[leg].limits)
-  }
-
-  are_within(platform, motion.readings_at(platform, cue, tick))
-}
-
-pub fn are_within(platform: Platform, readings: [Reading; leg_count]) -> Bool {
-  claim result
-    == every leg in 0..leg_count { limit.is_within(readings[leg], platform.legs[leg].limits) }
-
-  for leg in 0..leg_count {
-    if not limit.breaks_none(readings[leg], platform.legs[leg].limits) { return false }
-  }
-
-  true
-}
-
 // Looks from `start` to the cue's end, and then from tick 0 up to `start`.
 fn next_failing_tick(platform: Platform, cue: Cue, start: Int) -> Int? {
   claim (result is none)
@@ -85,14 +65,6 @@ fn failing_tick_in(platform: Platform, cue: Cue, start: Int, end: Int) -> Int? {
   }
 
   none
-}
-
-pub spec fn every_tick_passes(platform: Platform, cue: Cue) -> Bool {
-  every tick in 0..cue.tick_count(platform.tick_hz) { tick_passes(platform, cue, tick) }
-}
-
-pub spec fn timing_passes(platform: Platform, cue: Cue, timing: Int) -> Bool {
-  every_tick_passes(platform, timings.played(cue, timing, platform.tick_hz))
 }
 
 pub spec fn passes_at(platform: Platform, cue: Cue, dial: Dial, strength: Percent) -> Bool {
@@ -282,5 +254,23 @@ proof fn a_strength_keeps_the_timing(
     }
 
     handover.same_handovers(before.layers, after.layers, tick_hz)
+  }
+}
+
+// A strength that's tried has the handovers that the sheet would give if it were written there.
+pub proof fn a_strength_keeps_the_marks(
+  cue: Cue,
+  dial: Dial,
+  strength: Percent,
+  tick_hz: Positive,
+) {
+  require handover.are_marked(cue.layers, tick_hz)
+
+  claim if dial.turned_to(strength, cue) returns turned {
+    handover.are_marked(turned.layers, tick_hz)
+  }
+
+  if dial.turned_to(strength, cue) returns turned {
+    handover.same_handovers(cue.layers, turned.layers, tick_hz)
   }
 }

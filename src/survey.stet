@@ -1,8 +1,8 @@
 // Checks every timing of a cue, to find the worst one and the starts that can fail.
 import ./cue { Cue, Window }
 import ./grade { Grade, worst_share }
+import ./passing { timing_passes }
 import ./platform { Platform }
-import ./strength { timing_passes }
 import ./timings
 
 // These are delays in ticks, and the span includes both.

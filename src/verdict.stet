@@ -4,6 +4,7 @@ import ./findings { Finding }
 import ./grade
 import ./limit { Limit, is_within }
 import ./motion
+import ./passing { every_tick_passes, tick_passes, timing_passes }
 import ./platform { LegIndex, Platform }
 import ./strain { Strain }
 import ./strength { Step, Suggestion }
@@ -73,22 +74,19 @@ pub fn check(platform: Platform, cue: Cue, step: Step = 1) -> Verdict {
   }
 
   prove if found.is_empty() {
-    every tick in 0..shown.tick_count(hz) { strength.tick_passes(platform, shown, tick) }
+    every tick in 0..shown.tick_count(hz) { tick_passes(platform, shown, tick) }
   }
 
   // The worst timing fails if any does, so its findings decide for them all.
-  prove if found.first() is some(first) {
-    not strength.tick_passes(platform, shown, first.first_tick)
-  }
+  prove if found.first() is some(first) { not tick_passes(platform, shown, first.first_tick) }
 
   // So it has no findings exactly when every timing passes.
-  prove found.is_empty() == strength.timing_passes(platform, cue, worst_timing)
-  prove found.is_empty() == every timing in 0..timings.combinations(cue.windows) {
-    strength.timing_passes(platform, cue, timing)
-  }
+  prove found.is_empty() == timing_passes(platform, cue, worst_timing)
+  prove found.is_empty()
+    == every timing in 0..timings.combinations(cue.windows) { timing_passes(platform, cue, timing) }
 
   prove every timing in 0..timings.combinations(cue.windows) {
-    if strength.timing_passes(platform, cue, timing) {
+    if timing_passes(platform, cue, timing) {
       has_no_fault(platform, timings.played(cue, timing, hz))
     }
   } by {
@@ -107,7 +105,7 @@ pub fn check(platform: Platform, cue: Cue, step: Step = 1) -> Verdict {
 
 // The survey's test of a tick and the findings' are written apart.
 proof fn tests_agree(platform: Platform, cue: Cue) {
-  require strength.every_tick_passes(platform, cue)
+  require every_tick_passes(platform, cue)
 
   claim has_no_fault(platform, cue)
 }
@@ -155,7 +153,7 @@ pub proof fn no_timing_is_worse(
     if 0 <= tick < played.tick_count(platform.tick_hz)
         and grade.worst_share(platform, timings.played(cue, timing, platform.tick_hz)) returns _ {
       not (strain.share_at(platform, played, leg, limit, tick) > (verdict.worst?.share else 0.0))
-        or (strength.timing_passes(platform, cue, timing) and not verdict.passes())
+        or (timing_passes(platform, cue, timing) and not verdict.passes())
     }
   }
 
@@ -163,7 +161,7 @@ pub proof fn no_timing_is_worse(
       and grade.worst_share(platform, timings.played(cue, timing, platform.tick_hz)) returns share {
     // The survey has already compared this timing's worst leg with the one that's shown.
     prove share <= (verdict.worst?.share else 0.0)
-      or (strength.timing_passes(platform, cue, timing) and not verdict.passes())
+      or (timing_passes(platform, cue, timing) and not verdict.passes())
   }
 }
 
@@ -193,9 +191,9 @@ pub proof fn a_suggestion_passes_when_taken(
 
     // So the check's first finding, if it had one, would be at a tick that passes.
     if check(platform, turned) returns rerun and rerun.findings.first() is some(first) {
-      prove strength.timing_passes(platform, turned, rerun.survey?.worst_timing else 0)
+      prove timing_passes(platform, turned, rerun.survey?.worst_timing else 0)
       prove findings.is_failing(platform, rerun.shown, first.leg, first.limit, first.first_tick)
-      prove not strength.tick_passes(platform, rerun.shown, first.first_tick)
+      prove not tick_passes(platform, rerun.shown, first.first_tick)
     }
   }
 }
