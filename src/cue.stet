@@ -1,19 +1,7 @@
 // A cue is a group of effects that play together.
-import ./effect { Effect }
-import ./input { Positive, Seconds }
+import ./input { Positive }
+import ./layer { Layer, Percent, scaled }
 import ./pose { Pose }
-
-pub type Percent = Int where 1 <= it <= 100
-
-// One effect's part in a cue.
-pub data Layer {
-  name: Text,
-  effect: Frozen<Effect>,
-  start: Seconds = 0.0,
-  strength: Percent = 100,
-  gives_way: Bool = false,  // Another effect plays its last tick instead. See handover.mark.
-  window: Size? = none,     // Which of the cue's windows delays it, whether its own or another's.
-}
 
 // The layer that has the window may be delayed by any number of ticks below `start_count`.
 pub data Window { layer: Size, start_count: StartCount }
@@ -27,122 +15,6 @@ pub data Cue {
   strength: Percent = 100,
   windows: List<Window> = [],
 }
-
-// Times within a thousandth of a tick are the same moment. The little extra keeps floating-point
-// error from ruling out exactly a thousandth.
-pub const tick_tolerance = 1e-3 + 1e-8
-
-// Takes two times in ticks.
-pub fn is_same_moment(a: F64, b: F64) -> Bool { a - tick_tolerance <= b <= a + tick_tolerance }
-
-// These are the times of the first and last rows in the cue, in ticks.
-pub fn Layer.begins(self, tick_hz: Positive) -> F64 { (@start + @effect.first().time) * tick_hz }
-pub fn Layer.ends(self, tick_hz: Positive) -> F64 { (@start + @effect.last().time) * tick_hz }
-
-pub fn Layer.first_tick(self, tick_hz: Positive) -> Int {
-  claim never panics
-
-  whole_ticks((@begins(tick_hz) - tick_tolerance).ceil())
-}
-
-pub fn Layer.last_tick(self, tick_hz: Positive) -> Int {
-  claim never panics
-
-  whole_ticks((@ends(tick_hz) + tick_tolerance).floor())
-}
-
-fn whole_ticks(ticks: F64) -> Int {
-  ticks.to_int(0, 1 << 62) else panic("times and tick rates are at most a billion")
-}
-
-// Returns false if the effect adds nothing at any tick from `first` to `last`.
-pub fn Layer.plays_in(self, first: Int, last: Int, tick_hz: Positive) -> Bool {
-  claim never panics
-
-  @first_tick(tick_hz) <= last and first <= @last_tick(tick_hz)
-}
-
-// An effect adds nothing before its first row, after its last, or at a tick that it hands over.
-pub fn Layer.pose_at(self, tick: Int, tick_hz: Positive) -> Pose {
-  if tick < @first_tick(tick_hz) or tick > @last_tick(tick_hz) { return pose.neutral }
-  if @gives_way and tick == @last_tick(tick_hz) { return pose.neutral }
-  scaled(@full_pose_at(tick, tick_hz), @strength)
-}
-
-// A first or last row that's on the tick is played as written, since a steep edge could hide it
-// otherwise, or leak onto it. But one at neutral mustn't hide a row that crowds it.
-fn Layer.full_pose_at(self, tick: Int, tick_hz: Positive) -> Pose {
-  if is_same_moment(@ends(tick_hz), F64(tick))
-      and (@effect.last().pose.is_off_neutral() or not @effect.is_last_crowded(tick_hz)) {
-    return @effect.last().pose
-  }
-
-  if is_same_moment(@begins(tick_hz), F64(tick))
-      and (@effect.first().pose.is_off_neutral() or not @effect.is_first_crowded(tick_hz)) {
-    return @effect.first().pose
-  }
-
-  @effect.pose_at(F64(tick) / tick_hz - @start)
-}
-
-// A first or last row that's on one of the effect's ticks is played there, unless it's handed over,
-// or is at neutral and crowded. If both are on one tick, the last is played.
-pub proof fn end_rows_are_played(layer: Layer, tick: Int, tick_hz: Positive) {
-  require layer.first_tick(tick_hz) <= tick <= layer.last_tick(tick_hz)
-  require not (layer.gives_way and tick == layer.last_tick(tick_hz))
-
-  spec (first, last) = (layer.effect.first().pose, layer.effect.last().pose)
-  spec has_first = is_same_moment(layer.begins(tick_hz), F64(tick))
-    and (first.is_off_neutral() or not layer.effect.is_first_crowded(tick_hz))
-  spec has_last = is_same_moment(layer.ends(tick_hz), F64(tick))
-    and (last.is_off_neutral() or not layer.effect.is_last_crowded(tick_hz))
-
-  claim if has_last {
-    identical(layer.pose_at(tick, tick_hz), scaled(last, layer.strength))
-  }
-
-  claim if has_first and not has_last {
-    identical(layer.pose_at(tick, tick_hz), scaled(first, layer.strength))
-  }
-}
-
-// A verdict says nothing about such an effect, however violent it is.
-pub fn Layer.moves_only_between_ticks(self, tick_hz: Positive) -> Bool {
-  for tick in @first_tick(tick_hz)..=@last_tick(tick_hz) {
-    if @full_pose_at(tick, tick_hz).is_off_neutral() { return false }
-  }
-
-  @effect.moves()
-}
-
-// Returns the time in the cue of the first row that's far beyond the effect's poses at the ticks
-// around it. Where one of those is outside the rows, `full_pose_at` gives the first or last row.
-pub fn Layer.first_unchecked_time(self, tick_hz: Positive) -> F64? {
-  // Many rows may lie between the same two ticks, and share their poses.
-  var ticks = (-1.0, -1.0), before = pose.neutral, after = pose.neutral
-  for row in @effect.keyframes {
-    time = @start + row.time
-    around = ((time * tick_hz).floor(), (time * tick_hz).ceil())
-    if around != ticks {
-      ticks = around
-      before = @full_pose_at(whole_ticks(ticks.0), tick_hz)
-      after = @full_pose_at(whole_ticks(ticks.1), tick_hz)
-    }
-
-    if row.pose.is_far_beyond(before, after) { return time }
-  }
-
-  none
-}
-
-// Says whether a layer has a window of its own, and none of that window's starts is on a tick.
-pub fn Cue.has_window_between_ticks(self, at: Size, tick_hz: Positive) -> Bool {
-  window = @layers[at].window else return false
-  start = @layers[at].start * tick_hz
-  @windows[window].layer == at and not is_same_moment(start, start.round())
-}
-
-fn scaled(pose: Pose, strength: Percent) -> Pose { pose * (F64(strength) / 100.0) }
 
 pub spec fn sum_of(poses: [Pose]) -> Pose {
   last = poses.last() else return pose.neutral

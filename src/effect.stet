@@ -1,8 +1,8 @@
 // An effect is a list of timed poses, which is read from a CSV file.
 import csv
-import ./cue { tick_tolerance }
 import ./input { Mistake, Positive, Seconds }
 import ./pose { Pose }
+import ./ticks { tick_tolerance }
 
 pub data Keyframe { time: Seconds, pose: Pose }
 

@@ -2,10 +2,11 @@
 import io
 import settings
 import system { Setting }
-import ./cue { Cue, Layer }
+import ./cue { Cue }
 import ./effect { Effect }
 import ./handover
 import ./input { Mistake, Positive }
+import ./layer { Layer }
 import ./platform { Platform }
 import ./platform_file
 import ./sheet { CueEntry, Sheet }

@@ -1,8 +1,9 @@
 // Platforms and cues that the tests share.
 import vectors { vec3 }
-import ./cue { Cue, Layer, Window }
+import ./cue { Cue, Window }
 import ./effect
 import ./handover
+import ./layer { Layer }
 import ./platform { Leg, Limits, Platform, per_leg }
 
 // Six upright legs, each 1,000 mm long at neutral, so that heave is exactly a leg's change in

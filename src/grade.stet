@@ -3,9 +3,10 @@
 // Most of a long cue is the same in every timing. So the effects that stay put are measured once,
 // as a backdrop. A timing only measures the ticks that its other effects touch, and only visits the
 // effects that play there.
-import ./cue { Cue, Layer }
+import ./cue { Cue }
 import ./handover
 import ./input { Positive }
+import ./layer { Layer }
 import ./motion
 import ./nearby { Excerpt, Index }
 import ./passing { are_within, tick_passes, timing_passes }

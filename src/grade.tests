@@ -1,6 +1,6 @@
-import ./cue { Layer }
 import ./findings
 import ./fixtures { heave_layer, layer_of, upright_platform, with_windows }
+import ./layer { Layer }
 import ./scenes { Joint, Plan, Rig }
 
 // Goes through all of the cue for each timing.

@@ -1,7 +1,9 @@
 // Finds where one effect of a cue carries on from another, so that their pose isn't counted twice.
-import ./cue { Cue, Layer, is_same_moment }
+import ./cue { Cue }
 import ./input { Positive }
+import ./layer { Layer }
 import ./pose
+import ./ticks { is_same_moment }
 
 // Strengths play no part in this, so a cue that's turned down keeps its handovers.
 fn hands_over(earlier: Layer, later: Layer, tick_hz: Positive) -> Bool {

@@ -1,6 +1,6 @@
 import server/scenarios { run_command, write_file }
-import ./cue { Layer, Percent }
 import ./fixtures { cue_of, layer_of, upright_platform, upright_platform_json }
+import ./layer { Layer, Percent }
 import ./main
 import ./report
 import ./verdict

@@ -1,7 +1,8 @@
 // Finds the few effects of a cue that matter to a timing, without visiting the others.
-import ./cue { Cue, Layer, neutral_leaves_a_sum, sum_of }
+import ./cue { Cue, neutral_leaves_a_sum, sum_of }
 import ./handover { are_marked, takes_last_tick }
 import ./input { Positive }
+import ./layer { Layer }
 import ./pose { Pose }
 import ./timings { moved }
 

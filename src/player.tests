@@ -1,5 +1,5 @@
-import ./cue { Layer }
 import ./fixtures { heave_layer, upright_platform }
+import ./layer { Layer }
 
 test "an effect is played in full, wherever it falls against an excerpt's ends" {
   platform = upright_platform()

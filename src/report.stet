@@ -11,6 +11,7 @@ import ./strength { Suggestion }
 import ./survey { Survey }
 import ./timings
 import ./verdict { Verdict }
+import ./warnings { first_unchecked_time, has_window_between_ticks, moves_only_between_ticks }
 
 pub fn describe(platform: Platform, cue: Cue, verdict: Verdict) -> Text {
   name = printf.replace_control_chars(cue.name)
@@ -112,13 +113,13 @@ fn unseen_warnings(platform: Platform, cue: Cue, shown: Cue) -> List<Text> {
   var warnings = List<Text>()
   for at, layer in shown.layers {
     var problems = List<Text>()
-    if layer.moves_only_between_ticks(platform.tick_hz) {
+    if moves_only_between_ticks(layer, platform.tick_hz) {
       problems.push("moves only between ticks, so it wasn't checked. Is tick_hz right?")
-    } else if layer.first_unchecked_time(platform.tick_hz) is some(time) {
+    } else if first_unchecked_time(layer, platform.tick_hz) is some(time) {
       problems.push("goes further between ticks than was checked, first at {time.to_fixed(3)} s.")
     }
 
-    if cue.has_window_between_ticks(at, platform.tick_hz) {
+    if has_window_between_ticks(cue, at, platform.tick_hz) {
       problems.push("has a window that begins between ticks, so no start on a tick was checked.")
     }
 

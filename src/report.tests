@@ -1,6 +1,6 @@
 // Each expected report here was worked out by hand, or in whole numbers.
-import ./cue { Layer, Percent }
 import ./fixtures { heave_cue, heave_layer, layer_of, upright_platform, with_windows }
+import ./layer { Layer, Percent }
 import ./platform { Limits }
 import ./verdict
 

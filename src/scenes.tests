@@ -1,8 +1,9 @@
 // Platforms and cues for tests to generate.
 import vectors { vec3 }
-import ./cue { Cue, Layer, Percent, Window }
+import ./cue { Cue, Window }
 import ./fixtures { layer_of, upright_platform }
 import ./handover
+import ./layer { Layer, Percent }
 import ./platform { Platform }
 
 pub table Rate | tick_hz: F64 {

@@ -1,7 +1,9 @@
 // Reads the cue sheet, which is the JSON file that says which effects play together.
 import json { Json }
-import ./cue { Percent, Window, tick_tolerance }
+import ./cue { Window }
 import ./input { Mistake, Positive, Seconds }
+import ./layer { Percent }
+import ./ticks { tick_tolerance }
 import ./timings
 
 pub data Sheet is Json { cues: CueEntries }

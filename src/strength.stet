@@ -1,7 +1,8 @@
 // Finds a reduced strength at which a cue passes.
-import ./cue { Cue, Layer, Percent, silent_strength_is_ignored }
+import ./cue { Cue, silent_strength_is_ignored }
 import ./handover
 import ./input { Positive }
+import ./layer { Layer, Percent }
 import ./passing { are_within, tick_passes, timing_passes }
 import ./platform { Platform }
 import ./player { Player }

@@ -1,5 +1,5 @@
-import ./cue { Layer }
 import ./fixtures { heave_layer, layer_of, upright_platform, with_windows }
+import ./layer { Layer }
 
 // One of these passes, and two fail if they start together.
 fn bump(tick: Int) -> Layer { Layer { ..heave_layer([0, 7, 0]), start: F64(tick) / 10.0 } }

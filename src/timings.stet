@@ -1,8 +1,10 @@
 // A timing is one choice of start for each of a cue's windows. They're numbered from 0, in order of
 // the first window's start, then of the second's, and so on. A cue with no window has one.
-import ./cue { Cue, Layer, Window, tick_tolerance }
+import ./cue { Cue, Window }
 import ./handover
 import ./input { Positive, Seconds }
+import ./layer { Layer }
+import ./ticks { tick_tolerance }
 
 pub spec fn combinations(windows: [Window]) -> Int {
   claim result >= 1

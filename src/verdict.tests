@@ -3,7 +3,7 @@
 // reruns every strength, and calls none of the program's code.
 import vectors { vec3 }
 import extra/space
-import ./cue { Percent }
+import ./layer { Percent }
 import ./limit { Limit }
 import ./scenes { Joint, Rig, Scene, Script }
 

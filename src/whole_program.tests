@@ -15,6 +15,7 @@ import ./scenes { Plan, Rate, Rig, Scene }
 import ./strength { Step }
 import ./tick_table
 import ./verdict { Verdict }
+import ./warnings { first_unchecked_time, moves_only_between_ticks }
 
 type Scenes = List<Scene> where 1 <= it.size <= 6
 
@@ -127,11 +128,11 @@ fn expected_warnings(at: Int, cue: Cue, rate: Rate) -> List<Text> {
   var warnings = List<Text>()
   for number, layer in cue.layers {
     effect = "effect {number + 1} ({effect_file(at, number)})"
-    if layer.moves_only_between_ticks(rate.tick_hz) {
+    if moves_only_between_ticks(layer, rate.tick_hz) {
       warnings.push(
         "Warning: {effect} moves only between ticks, so it wasn't checked. Is tick_hz right?"
       )
-    } else if layer.first_unchecked_time(rate.tick_hz) is some(time) {
+    } else if first_unchecked_time(layer, rate.tick_hz) is some(time) {
       problem = "goes further between ticks than was checked"
       warnings.push("Warning: {effect} {problem}, first at {time.to_fixed(3)} s.")
     }
