@@ -2,6 +2,7 @@
 import ./input { Positive }
 import ./layer { Layer, Percent, scaled }
 import ./pose { Pose }
+import ./sums { neutral_leaves_a_sum, neutral_poses_add_up, sum_of }
 
 // The layer that has the window may be delayed by any number of ticks below `start_count`.
 pub data Window { layer: Size, start_count: StartCount }
@@ -14,11 +15,6 @@ pub data Cue {
   layers: List<Layer>,
   strength: Percent = 100,
   windows: List<Window> = [],
-}
-
-pub spec fn sum_of(poses: [Pose]) -> Pose {
-  last = poses.last() else return pose.neutral
-  sum_of(poses[..poses.size - 1]) + last
 }
 
 pub fn Cue.pose_at(self, tick: Int, tick_hz: Positive) -> Pose {
@@ -86,60 +82,6 @@ proof fn silent_layers_add_nothing(
   }
 }
 
-// Adding 0 would change a -0, but a sum that starts from 0 never is one.
-pub proof fn neutral_leaves_a_sum(poses: [Pose]) {
-  claim identical(sum_of(poses) + pose.neutral, sum_of(poses))
-
-  if poses.size > 0 {
-    earlier = poses[..poses.size - 1]
-    neutral_leaves_a_sum(earlier)
-    neutral_leaves_one_more(sum_of(earlier), poses[poses.size - 1])
-  } else {
-    neutral_adds_nothing()
-  }
-}
-
-proof fn neutral_leaves_one_more(total: Pose, next: Pose) {
-  require identical(total + pose.neutral, total)
-
-  claim identical(total + next + pose.neutral, total + next)
-
-  zero_leaves_one_more(total.surge, next.surge)
-  zero_leaves_one_more(total.sway, next.sway)
-  zero_leaves_one_more(total.heave, next.heave)
-  zero_leaves_one_more(total.roll, next.roll)
-  zero_leaves_one_more(total.pitch, next.pitch)
-  zero_leaves_one_more(total.yaw, next.yaw)
-}
-
-proof fn zero_leaves_one_more(total: F64, next: F64) {
-  require identical(total + 0.0, total)
-
-  claim identical(total + next + 0.0, total + next)
-}
-
-// The two cues have the same layers, but for the strength of one.
-pub spec fn differ_in_strength(a: Cue, b: Cue, at: Int) -> Bool {
-  a.strength == b.strength
-    and 0 <= at < a.layers.size
-    and a.layers.size == b.layers.size
-    and every other, layer in a.layers {
-      identical(
-        b.layers[other],
-        if other == at { Layer { ..layer, strength: b.layers[at].strength } } else { layer },
-      )
-    }
-}
-
-// An effect's strength changes neither a cue's length, nor its pose while that effect is silent.
-pub proof fn silent_strength_is_ignored(a: Cue, b: Cue, at: Int, tick: Int, tick_hz: Positive) {
-  require Int.min_value() <= tick <= Int.max_value()
-  require differ_in_strength(a, b, at), not a.layers[at].plays_in(tick, tick, tick_hz)
-
-  claim a.tick_count(tick_hz) == b.tick_count(tick_hz)
-  claim identical(a.pose_at(tick, tick_hz), b.pose_at(tick, tick_hz))
-}
-
 // The cabin is at neutral before tick 0, in the cue's last two ticks, and ever after.
 pub proof fn is_neutral_outside(cue: Cue, tick: Int, tick_hz: Positive) {
   require Int.min_value() <= tick <= Int.max_value()
@@ -153,17 +95,6 @@ pub proof fn is_neutral_outside(cue: Cue, tick: Int, tick_hz: Positive) {
     neutral_scales_to_neutral(cue.strength)
   }
 }
-
-proof fn neutral_poses_add_up(poses: [Pose]) {
-  require every each in poses { identical(each, pose.neutral) }
-
-  claim identical(sum_of(poses), pose.neutral)
-
-  neutral_adds_nothing()
-  if poses.size > 0 { neutral_poses_add_up(poses[..poses.size - 1]) }
-}
-
-proof fn neutral_adds_nothing() { claim identical(pose.neutral + pose.neutral, pose.neutral) }
 
 proof fn neutral_scales_to_neutral(strength: Percent) {
   claim identical(scaled(pose.neutral, strength), pose.neutral)

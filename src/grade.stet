@@ -13,6 +13,7 @@ import ./passing { are_within, tick_passes, timing_passes }
 import ./platform { Platform }
 import ./player { Player }
 import ./strain { Share }
+import ./sums { is_rising }
 import ./timings
 
 // The share is the worst leg's, or 0 if no leg moves.
@@ -262,7 +263,7 @@ proof fn backdrop_is_exact(cue: Cue, fixed: Cue, timed: Cue, tick: Int, tick_hz:
 // Returns the positions of the layers that stay put.
 spec fn staying(layers: [Layer]) -> [Int] {
   spec kept = layers.filter(layer => layer.window is none)
-  claim nearby.is_rising(result) and result.size == kept.size
+  claim is_rising(result) and result.size == kept.size
   claim every at, position in result {
     0 <= position < layers.size
       and layers[position].window is none

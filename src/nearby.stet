@@ -1,9 +1,9 @@
 // Finds the few effects of a cue that matter to a timing, without visiting the others.
-import ./cue { Cue, neutral_leaves_a_sum, sum_of }
+import ./cue { Cue }
 import ./handover { are_marked, takes_last_tick }
 import ./input { Positive }
 import ./layer { Layer }
-import ./pose { Pose }
+import ./sums { is_rising, the_rest_add_nothing }
 import ./timings { moved }
 
 const block_ticks = 64
@@ -251,12 +251,6 @@ fn in_order(positions: [Size]) -> List<Size> {
   Set.of(positions).keys().sorted()
 }
 
-pub spec fn is_rising(positions: [Int]) -> Bool {
-  every later in 0..positions.size {
-    every earlier in 0..later { positions[earlier] < positions[later] }
-  }
-}
-
 // The second cue has just the layers at these positions, with their handovers to each other.
 pub spec fn is_part_of(whole: Cue, part: Cue, kept: [Int], tick_hz: Positive) -> Bool {
   part.strength == whole.strength
@@ -313,26 +307,5 @@ proof fn same_pose(whole: Cue, part: Cue, kept: [Int], at: Int, tick: Int, tick_
     }
 
     prove own.gives_way == original.gives_way
-  }
-}
-
-proof fn the_rest_add_nothing(all: [Pose], some_of: [Pose], kept: [Int]) {
-  require some_of.size == kept.size, is_rising(kept)
-  require every at, position in kept {
-    0 <= position < all.size and identical(some_of[at], all[position])
-  }
-
-  require every at, each in all { kept.has(at) or identical(each, pose.neutral) }
-
-  claim identical(sum_of(some_of), sum_of(all))
-
-  if all.size > 0 {
-    earlier = all[..all.size - 1]
-    if kept.size > 0 and kept[kept.size - 1] == earlier.size {
-      the_rest_add_nothing(earlier, some_of[..kept.size - 1], kept[..kept.size - 1])
-    } else {
-      the_rest_add_nothing(earlier, some_of, kept)
-      neutral_leaves_a_sum(earlier)
-    }
   }
 }

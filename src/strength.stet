@@ -1,49 +1,17 @@
 // Finds a reduced strength at which a cue passes.
-import ./cue { Cue, silent_strength_is_ignored }
-import ./handover
-import ./input { Positive }
-import ./layer { Layer, Percent }
+import ./cue { Cue }
+import ./dial { Dial, a_strength_keeps_the_timing, silent_strength_is_ignored }
+import ./layer { Percent }
 import ./passing { are_within, tick_passes, timing_passes }
 import ./platform { Platform }
 import ./player { Player }
 import ./survey
 import ./timings { timed }
 
-// One of the strengths that a cue sheet gives: the whole cue's, or that of one of its layers.
-pub type Dial = whole_cue | layer(Size)
-
 pub data Suggestion { dial: Dial, strength: Percent }
 
 // The simulator's controls can only set a strength that's a multiple of this.
 pub type Step = Int where 1 <= it <= 50
-
-fn Dial.setting(self, cue: Cue) -> Percent {
-  match self {
-    :whole_cue => cue.strength
-    :layer(at) => cue.layers[at].strength
-  }
-}
-
-// Returns the cue that the sheet would give if this strength were written in it.
-pub fn Dial.turned_to(self, strength: Percent, take cue: Cue) -> Cue {
-  claim if self is :whole_cue { identical(result, Cue { ..old cue, strength }) }
-  claim if self is :layer(turned) {
-    result.name == (old cue).name
-      and result.strength == (old cue).strength
-      and result.windows == (old cue).windows
-      and result.layers.size == (old cue).layers.size
-      and every at, layer in (old cue).layers {
-        identical(result.layers[at], if at == turned { Layer { ..layer, strength } } else { layer })
-      }
-  }
-
-  match self {
-    :whole_cue => cue.strength = strength
-    :layer(at) => cue.layers[at].strength = strength
-  }
-
-  cue
-}
 
 // Looks from `start` to the cue's end, and then from tick 0 up to `start`.
 fn next_failing_tick(platform: Platform, cue: Cue, start: Int) -> Int? {
@@ -225,53 +193,4 @@ proof fn a_timing_decides(platform: Platform, cue: Cue, timing: Int, at: Size, s
   }
 
   a_strength_keeps_the_timing(cue, timing, at, strength, platform.tick_hz)
-}
-
-// It makes no difference whether a timing is chosen before an effect is turned down, or after.
-proof fn a_strength_keeps_the_timing(
-  cue: Cue,
-  timing: Int,
-  at: Size,
-  strength: Percent,
-  tick_hz: Positive,
-) {
-  require at < cue.layers.size
-
-  spec dial = Dial.layer(at)
-  spec before = timings.played(cue, timing, tick_hz)
-  claim if dial.turned_to(strength, cue) returns turned
-      and dial.turned_to(strength, before) returns weaker {
-    identical(timings.played(turned, timing, tick_hz), weaker)
-  }
-
-  if dial.turned_to(strength, cue) returns turned {
-    after = timings.played(turned, timing, tick_hz)
-    prove every other, layer in before.layers {
-      identical(after.layers[other], Layer {
-        ..layer,
-        strength: turned.layers[other].strength,
-        gives_way: after.layers[other].gives_way,
-      }) and layer.strength == cue.layers[other].strength
-    }
-
-    handover.same_handovers(before.layers, after.layers, tick_hz)
-  }
-}
-
-// A strength that's tried has the handovers that the sheet would give if it were written there.
-pub proof fn a_strength_keeps_the_marks(
-  cue: Cue,
-  dial: Dial,
-  strength: Percent,
-  tick_hz: Positive,
-) {
-  require handover.are_marked(cue.layers, tick_hz)
-
-  claim if dial.turned_to(strength, cue) returns turned {
-    handover.are_marked(turned.layers, tick_hz)
-  }
-
-  if dial.turned_to(strength, cue) returns turned {
-    handover.same_handovers(cue.layers, turned.layers, tick_hz)
-  }
 }

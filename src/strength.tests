@@ -1,4 +1,5 @@
 import ./fixtures { heave_cue, heave_layer, layer_of, upright_platform, with_windows }
+import ./layer { Layer }
 
 fn swell(height: Int) -> Layer { layer_of("time_s,heave_mm\n0,0\n4,{height}\n8,0") }
 

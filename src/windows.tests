@@ -1,12 +1,13 @@
 // Compares a cue that has windows with a slow model, which writes each timing out as a cue of its
 // own, and checks all of it. Cues with no window are compared with a model in verdict.tests.
 import ./cue { Cue }
+import ./dial { Dial }
 import ./findings
 import ./handover
 import ./platform { Platform }
 import ./scenes { Joint, Plan, Rate, Rig }
 import ./strain
-import ./strength { Dial, Step, Suggestion }
+import ./strength { Step, Suggestion }
 import ./verdict
 
 // Has each window's delay in each timing, in the order that settles a tie.
