@@ -2,7 +2,7 @@
 import ./input { Positive }
 import ./layer { Layer, Percent, scaled }
 import ./pose { Pose }
-import ./sums { neutral_leaves_a_sum, neutral_poses_add_up, sum_of }
+import ./sums { neutral_poses_add_up, sum_of }
 
 // The layer that has the window may be delayed by any number of ticks below `start_count`.
 pub data Window { layer: Size, start_count: StartCount }
@@ -40,46 +40,6 @@ pub fn Cue.tick_count(self, tick_hz: Positive) -> Int {
   var last_tick = 0
   for layer in @layers { last_tick = max(last_tick, layer.last_tick(tick_hz)) }
   last_tick + 3
-}
-
-// Returns the cue without the effects that are silent from tick `first` to tick `last`.
-pub fn Cue.excerpt(self, first: Int, last: Int, tick_hz: Positive) -> Cue {
-  layers = @layers.filter(layer => layer.plays_in(first, last, tick_hz))
-  Cue { name: @name, layers, strength: @strength }
-}
-
-// An excerpt has exactly the cue's pose at each of its ticks.
-pub proof fn excerpt_is_exact(cue: Cue, first: Int, last: Int, tick: Int, tick_hz: Positive) {
-  require Int.min_value() <= first <= tick <= last <= Int.max_value()
-
-  claim identical(
-    cue.excerpt(first, last, tick_hz).pose_at(tick, tick_hz),
-    cue.pose_at(tick, tick_hz),
-  )
-
-  silent_layers_add_nothing(cue.layers, first, last, tick, tick_hz)
-}
-
-proof fn silent_layers_add_nothing(
-  layers: [Layer],
-  first: Int,
-  last: Int,
-  tick: Int,
-  tick_hz: Positive,
-) {
-  require Int.min_value() <= first <= tick <= last <= Int.max_value()
-
-  spec playing = layers.filter(layer => layer.plays_in(first, last, tick_hz))
-  claim identical(
-    sum_of(playing.map(layer => layer.pose_at(tick, tick_hz))),
-    sum_of(layers.map(layer => layer.pose_at(tick, tick_hz))),
-  )
-
-  if layers.size > 0 {
-    earlier = layers[..layers.size - 1]
-    silent_layers_add_nothing(earlier, first, last, tick, tick_hz)
-    neutral_leaves_a_sum(earlier.map(layer => layer.pose_at(tick, tick_hz)))
-  }
 }
 
 // The cabin is at neutral before tick 0, in the cue's last two ticks, and ever after.

@@ -4,16 +4,16 @@
 // as a backdrop. A timing only measures the ticks that its other effects touch, and only visits the
 // effects that play there.
 import ./cue { Cue }
+import ./excerpt { Excerpt, has_same_readings }
 import ./handover
 import ./input { Positive }
 import ./layer { Layer }
 import ./motion
-import ./nearby { Excerpt, Index }
+import ./nearby { Index, Nearby }
 import ./passing { are_within, tick_passes, timing_passes }
 import ./platform { Platform }
 import ./player { Player }
 import ./strain { Share }
-import ./sums { is_rising }
 import ./timings
 
 // The share is the worst leg's, or 0 if no leg moves.
@@ -21,15 +21,15 @@ pub data Grade { fails: Bool, share: Share }
 
 data Peak { tick: Int, share: Share }
 
-// This covers its cue's ticks below `tick_count`. The peaks have the largest share first, and leave
-// out the ticks at which no leg moves.
-type Backdrop { cue: Cue, tick_count: Int, failing_ticks: List<Int>, peaks: List<Peak> }
+// This covers its excerpt's ticks below `tick_count`. The peaks have the largest share first, and
+// leave out the ticks at which no leg moves.
+type Backdrop { excerpt: Excerpt, tick_count: Int, failing_ticks: List<Int>, peaks: List<Peak> }
   claim every later in 0..@peaks.size {
     every earlier in 0..later { @peaks[earlier].share >= @peaks[later].share }
   }
 
 spec fn Backdrop.is_measured(self, platform: Platform) -> Bool {
-  fixed = @cue
+  fixed = @excerpt.cue
   (every tick in @failing_ticks {
     0 <= tick < @tick_count and not tick_passes(platform, fixed, tick)
   })
@@ -58,7 +58,7 @@ pub fn each_timing(platform: Platform, cue: Cue) -> List<Grade> {
 
   count = timings.count(cue.windows)
   longest = timings.most_ticks(cue, platform.tick_hz)
-  backdrop = measure_backdrop(platform, without_moving(cue, platform.tick_hz), longest)
+  backdrop = measure_backdrop(platform, staying_put(cue, platform.tick_hz), longest)
   index = Index(cue, platform.tick_hz)
   List.filled_by(count, timing => grade_timing(platform, index, timing, backdrop))
 }
@@ -68,27 +68,25 @@ pub fn worst_share(platform: Platform, played: Cue) -> F64 {
   strain.find_worst(platform, played)?.share else 0.0
 }
 
-// The second cue has just the effects that stay put, with their handovers to each other.
-spec fn is_backdrop_of(cue: Cue, fixed: Cue, tick_hz: Positive) -> Bool {
-  kept = cue.layers.filter(layer => layer.window is none)
-  fixed.strength == cue.strength
-    and fixed.layers.size == kept.size
-    and handover.are_marked(fixed.layers, tick_hz)
-    and every at, layer in kept {
-      identical(fixed.layers[at], Layer { ..layer, gives_way: fixed.layers[at].gives_way })
-    }
+// The excerpt has just the effects that stay put, with their handovers to each other.
+spec fn is_backdrop_of(cue: Cue, fixed: Excerpt, tick_hz: Positive) -> Bool {
+  fixed.has_layers_of(cue)
+    and handover.are_marked(fixed.cue.layers, tick_hz)
+    and every at, layer in cue.layers { fixed.kept.has(at) == (layer.window is none) }
 }
 
-fn without_moving(cue: Cue, tick_hz: Positive) -> Cue {
+fn staying_put(cue: Cue, tick_hz: Positive) -> Excerpt {
   claim is_backdrop_of(cue, result, tick_hz)
 
-  layers = cue.layers.filter(layer => layer.window is none)
-  Cue { name: cue.name, layers: handover.mark(layers, tick_hz), strength: cue.strength }
+  var fixed = Excerpt.matching(cue, layer => layer.window is none)
+  fixed.cue.layers = handover.mark(fixed.cue.layers, tick_hz)
+  fixed
 }
 
-fn measure_backdrop(platform: Platform, fixed: Cue, tick_count: Int) -> Backdrop {
-  claim identical(result.cue, fixed) and result.is_measured(platform)
+fn measure_backdrop(platform: Platform, excerpt: Excerpt, tick_count: Int) -> Backdrop {
+  claim identical(result.excerpt, excerpt) and result.is_measured(platform)
 
+  fixed = excerpt.cue
   neutral_lengths = motion.neutral_lengths(platform)
   var failing_ticks = List<Int>(), peaks = List<Peak>(), player = Player(platform, fixed)
   for tick in 0..tick_count {
@@ -105,7 +103,7 @@ fn measure_backdrop(platform: Platform, fixed: Cue, tick_count: Int) -> Backdrop
   }
 
   peaks.sort_with((a, b) => a.share > b.share)
-  Backdrop { cue: fixed, tick_count, failing_ticks, peaks }
+  Backdrop { excerpt, tick_count, failing_ticks, peaks }
 }
 
 fn grade_timing(platform: Platform, index: Index, timing: Int, backdrop: Backdrop) -> Grade {
@@ -113,14 +111,15 @@ fn grade_timing(platform: Platform, index: Index, timing: Int, backdrop: Backdro
   proved require identical(index.tick_hz, platform.tick_hz)
   proved require not cue.windows.is_empty() or handover.are_marked(cue.layers, platform.tick_hz)
   proved require timing >= 0
-  proved require is_backdrop_of(cue, backdrop.cue, platform.tick_hz), backdrop.is_measured(platform)
+  proved require is_backdrop_of(cue, backdrop.excerpt, platform.tick_hz),
+    backdrop.is_measured(platform)
 
   claim result.fails == not timing_passes(platform, cue, timing)
   claim result.share == worst_share(platform, timings.played(cue, timing, platform.tick_hz))
 
-  Excerpt { cue: part, touched, tick_count } = index.excerpt(timing)
+  Nearby { excerpt, touched, tick_count } = index.nearby(timing)
   spec timed = timings.played(cue, timing, platform.tick_hz)
-  spec fixed = backdrop.cue
+  spec fixed = backdrop.excerpt.cue
   prove is_timing_of(cue, timed, platform.tick_hz)
 
   // At a tick that isn't touched, the backdrop has this timing's readings.
@@ -131,22 +130,25 @@ fn grade_timing(platform: Platform, index: Index, timing: Int, backdrop: Backdro
           == strain.largest_share_at(platform, timed, tick)
     }
   } by {
-    same_readings(platform, cue, fixed, timed, tick)
+    backdrop_is_exact(platform, cue, backdrop.excerpt, timed, tick)
   }
 
   // At a tick that is, the excerpt has them.
   prove every tick in touched {
-    identical(motion.readings_at(platform, part, tick), motion.readings_at(platform, timed, tick))
+    identical(
+      motion.readings_at(platform, excerpt.cue, tick),
+      motion.readings_at(platform, timed, tick),
+    )
   }
 
   prove every tick in touched {
-    tick_passes(platform, part, tick) == tick_passes(platform, timed, tick)
-      and strain.largest_share_at(platform, part, tick)
+    tick_passes(platform, excerpt.cue, tick) == tick_passes(platform, timed, tick)
+      and strain.largest_share_at(platform, excerpt.cue, tick)
         == strain.largest_share_at(platform, timed, tick)
   }
 
   untouched = backdrop.grade_without(touched, tick_count)
-  measured = measure_ticks(platform, part, touched)
+  measured = measure_ticks(platform, excerpt.cue, touched)
 
   // So the two grades cover all of its ticks between them.
   prove every tick in 0..tick_count {
@@ -172,24 +174,21 @@ fn grade_timing(platform: Platform, index: Index, timing: Int, backdrop: Backdro
   Grade { fails: untouched.fails or measured.fails, share }
 }
 
-fn measure_ticks(platform: Platform, timed: Cue, ticks: Set<Int>) -> Grade {
-  claim result.fails == any tick in ticks { not tick_passes(platform, timed, tick) }
-  claim every tick in ticks {
-    strain.largest_share_at(platform, timed, tick) <= result.share
-  }
+fn measure_ticks(platform: Platform, cue: Cue, ticks: Set<Int>) -> Grade {
+  claim result.fails == any tick in ticks { not tick_passes(platform, cue, tick) }
+  claim every tick in ticks { strain.largest_share_at(platform, cue, tick) <= result.share }
 
-  claim result.share == 0.0 or any tick in ticks {
-    strain.largest_share_at(platform, timed, tick) == result.share
-  }
+  claim result.share == 0.0
+    or any tick in ticks { strain.largest_share_at(platform, cue, tick) == result.share }
 
   neutral_lengths = motion.neutral_lengths(platform)
-  var grade = Grade { fails: false, share: 0.0 }, player = Player(platform, timed)
+  var grade = Grade { fails: false, share: 0.0 }, player = Player(platform, cue)
   for tick in ticks {
     readings = player.readings_at(tick)
     passes = are_within(platform, readings)
     share = strain.largest_share(platform, neutral_lengths, readings)
-    prove passes == tick_passes(platform, timed, tick)
-    prove share == strain.largest_share_at(platform, timed, tick)
+    prove passes == tick_passes(platform, cue, tick)
+    prove share == strain.largest_share_at(platform, cue, tick)
     if not passes { grade.fails = true }
     if share > grade.share { grade.share = share }
   }
@@ -229,7 +228,8 @@ spec fn is_timing_of(cue: Cue, timed: Cue, tick_hz: Positive) -> Bool {
     }
 }
 
-proof fn same_readings(platform: Platform, cue: Cue, fixed: Cue, timed: Cue, tick: Int) {
+// While the effects that move are silent, a timing has exactly the backdrop's readings.
+proof fn backdrop_is_exact(platform: Platform, cue: Cue, fixed: Excerpt, timed: Cue, tick: Int) {
   require is_backdrop_of(cue, fixed, platform.tick_hz)
   require 0 <= tick <= Int.max_value(), is_timing_of(cue, timed, platform.tick_hz)
   require every at, layer in cue.layers {
@@ -237,42 +237,9 @@ proof fn same_readings(platform: Platform, cue: Cue, fixed: Cue, timed: Cue, tic
   }
 
   claim identical(
-    motion.readings_at(platform, fixed, tick),
+    motion.readings_at(platform, fixed.cue, tick),
     motion.readings_at(platform, timed, tick),
   )
 
-  backdrop_is_exact(cue, fixed, timed, tick - 2, platform.tick_hz)
-  backdrop_is_exact(cue, fixed, timed, tick - 1, platform.tick_hz)
-  backdrop_is_exact(cue, fixed, timed, tick, platform.tick_hz)
-}
-
-// While the effects that move are silent, a timing has exactly the backdrop's pose, handovers and
-// all.
-proof fn backdrop_is_exact(cue: Cue, fixed: Cue, timed: Cue, tick: Int, tick_hz: Positive) {
-  require is_backdrop_of(cue, fixed, tick_hz)
-  require Int.min_value() <= tick <= Int.max_value(), is_timing_of(cue, timed, tick_hz)
-  require every at, layer in cue.layers {
-    layer.window is none or not timed.layers[at].plays_in(tick, tick, tick_hz)
-  }
-
-  claim identical(fixed.pose_at(tick, tick_hz), timed.pose_at(tick, tick_hz))
-
-  nearby.part_is_exact(timed, fixed, staying(cue.layers), tick, tick_hz)
-}
-
-// Returns the positions of the layers that stay put.
-spec fn staying(layers: [Layer]) -> [Int] {
-  spec kept = layers.filter(layer => layer.window is none)
-  claim is_rising(result) and result.size == kept.size
-  claim every at, position in result {
-    0 <= position < layers.size
-      and layers[position].window is none
-      and identical(kept[at], layers[position])
-  }
-
-  claim every at, layer in layers { layer.window is not none or result.has(at) }
-
-  last = layers.last() else return []
-  earlier = staying(layers[..layers.size - 1])
-  if last.window is none { earlier + [layers.size - 1] } else { earlier }
+  has_same_readings(fixed, timed, platform, tick)
 }

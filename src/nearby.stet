@@ -1,9 +1,10 @@
 // Finds the few effects of a cue that matter to a timing, without visiting the others.
 import ./cue { Cue }
-import ./handover { are_marked, takes_last_tick }
+import ./excerpt { Excerpt, has_same_pose }
+import ./handover { are_marked }
 import ./input { Positive }
 import ./layer { Layer }
-import ./sums { is_rising, the_rest_add_nothing }
+import ./sums { is_rising }
 import ./timings { moved }
 
 const block_ticks = 64
@@ -77,11 +78,11 @@ fn list_in_blocks(edit by_block: ByBlock, at: Size, first: Int, last: Int) {
   }
 }
 
-// The touched ticks are those whose readings a moving effect has a part in. The cue has only the
-// effects that those readings need, but the count of ticks is that of the whole timing.
-pub data Excerpt { cue: Cue, touched: Set<Int>, tick_count: Int }
+// The touched ticks are those whose readings a moving effect has a part in. The excerpt has only
+// the effects that those readings need, but the count of ticks is that of the whole timing.
+pub data Nearby { excerpt: Excerpt, touched: Set<Int>, tick_count: Int }
 
-pub fn Index.excerpt(self, timing: Int) -> Excerpt {
+pub fn Index.nearby(self, timing: Int) -> Nearby {
   proved require timing >= 0, not @cue.windows.is_empty() or are_marked(@cue.layers, @tick_hz)
 
   spec whole = timings.played(@cue, timing, @tick_hz)
@@ -93,17 +94,18 @@ pub fn Index.excerpt(self, timing: Int) -> Excerpt {
   claim every tick in result.touched { 0 <= tick < result.tick_count }
   claim every tick in result.touched {
     every needed in tick - 2..tick + 1 {
-      identical(result.cue.pose_at(needed, @tick_hz), whole.pose_at(needed, @tick_hz))
+      identical(result.excerpt.cue.pose_at(needed, @tick_hz), whole.pose_at(needed, @tick_hz))
     }
   }
 
   delays = timings.delays(@cue.windows, timing)
   moving = @moving.map(at => timings.delayed(@cue.layers[at], delays, @tick_hz))
-  kept = @near(moving)
-  layers = kept.map(at => timings.delayed(@cue.layers[at], delays, @tick_hz))
-  part = Cue { name: @cue.name, layers: handover.mark(layers, @tick_hz), strength: @cue.strength }
+  var excerpt = Excerpt(@cue, @near(moving))
+  for edit layer in excerpt.cue.layers { layer = timings.delayed(layer, delays, @tick_hz) }
+
+  excerpt.cue.layers = handover.mark(excerpt.cue.layers, @tick_hz)
   touched = touched_ticks(moving, @tick_hz)
-  tick_count = max(@fixed_tick_count, part.tick_count(@tick_hz))
+  tick_count = max(@fixed_tick_count, excerpt.cue.tick_count(@tick_hz))
 
   prove every at, layer in whole.layers {
     identical(layer, Layer {
@@ -112,41 +114,41 @@ pub fn Index.excerpt(self, timing: Int) -> Excerpt {
     })
   }
 
-  proof same_length(self, whole, part, kept, tick_count)
+  proof same_length(self, whole, excerpt, tick_count)
   proof touches_each_mover(self, whole, moving, touched)
   prove every tick in touched {
     every needed in tick - 2..tick + 1 {
-      identical(part.pose_at(needed, @tick_hz), whole.pose_at(needed, @tick_hz))
+      identical(excerpt.cue.pose_at(needed, @tick_hz), whole.pose_at(needed, @tick_hz))
     }
   } by {
-    prove @has_all_at(kept, needed)
-    part_is_exact(whole, part, kept, needed, @tick_hz)
+    prove @has_all_at(excerpt.kept, needed)
+    has_same_pose(excerpt, whole, needed, @tick_hz)
   }
 
-  Excerpt { cue: part, touched, tick_count }
+  Nearby { excerpt, touched, tick_count }
 }
 
 spec fn same_ticks(a: Layer, b: Layer, tick_hz: Positive) -> Bool {
   a.first_tick(tick_hz) == b.first_tick(tick_hz) and a.last_tick(tick_hz) == b.last_tick(tick_hz)
 }
 
-proof fn same_length(index: Index, whole: Cue, part: Cue, kept: [Int], tick_count: Int) {
+proof fn same_length(index: Index, whole: Cue, excerpt: Excerpt, tick_count: Int) {
   spec hz = index.tick_hz
 
-  require is_part_of(whole, part, kept, hz), whole.layers.size == index.cue.layers.size
-  require tick_count == max(index.fixed_tick_count, part.tick_count(hz))
-  require every at in index.moving { kept.has(at) }
+  require excerpt.has_layers_of(whole), whole.layers.size == index.cue.layers.size
+  require tick_count == max(index.fixed_tick_count, excerpt.cue.tick_count(hz))
+  require every at in index.moving { excerpt.kept.has(at) }
   require every at, layer in index.cue.layers {
     if layer.window is none { same_ticks(layer, whole.layers[at], hz) }
   }
 
   claim tick_count == whole.tick_count(hz)
 
-  prove every at, position in kept {
-    part.layers[at].last_tick(hz) == whole.layers[position].last_tick(hz)
+  prove every at, position in excerpt.kept {
+    excerpt.cue.layers[at].last_tick(hz) == whole.layers[position].last_tick(hz)
   }
 
-  prove every position in kept { whole.layers[position].last_tick(hz) + 3 <= tick_count }
+  prove every position in excerpt.kept { whole.layers[position].last_tick(hz) + 3 <= tick_count }
 }
 
 proof fn touches_each_mover(index: Index, whole: Cue, moving: [Layer], touched: Set<Int>) {
@@ -194,7 +196,6 @@ spec fn Index.has_all_at(self, positions: [Size], tick: Int) -> Bool {
 }
 
 // Returns the positions of the layers that move, and of those that play within two ticks of one.
-// They keep the sheet's order, since adding poses in another could round differently.
 fn Index.near(self, moving: [Layer]) -> List<Size> {
   claim is_rising(result)
   claim every at in @moving { result.has(at) }
@@ -249,63 +250,4 @@ fn in_order(positions: [Size]) -> List<Size> {
   claim every at in positions { result.has(at) }
 
   Set.of(positions).keys().sorted()
-}
-
-// The second cue has just the layers at these positions, with their handovers to each other.
-pub spec fn is_part_of(whole: Cue, part: Cue, kept: [Int], tick_hz: Positive) -> Bool {
-  part.strength == whole.strength
-    and part.layers.size == kept.size
-    and is_rising(kept)
-    and are_marked(whole.layers, tick_hz)
-    and are_marked(part.layers, tick_hz)
-    and every at, position in kept {
-      0 <= position < whole.layers.size and identical(part.layers[at], Layer {
-        ..whole.layers[position],
-        gives_way: part.layers[at].gives_way,
-      })
-    }
-}
-
-// While the effects that are left out are silent, a part has exactly the whole cue's pose,
-// handovers and all.
-pub proof fn part_is_exact(whole: Cue, part: Cue, kept: [Int], tick: Int, tick_hz: Positive) {
-  require Int.min_value() <= tick <= Int.max_value(), is_part_of(whole, part, kept, tick_hz)
-  require every at, layer in whole.layers {
-    kept.has(at) or not layer.plays_in(tick, tick, tick_hz)
-  }
-
-  claim identical(part.pose_at(tick, tick_hz), whole.pose_at(tick, tick_hz))
-
-  all_poses = whole.layers.map(layer => layer.pose_at(tick, tick_hz))
-  kept_poses = part.layers.map(layer => layer.pose_at(tick, tick_hz))
-  prove every at, position in kept { identical(kept_poses[at], all_poses[position]) } by {
-    same_pose(whole, part, kept, at, tick, tick_hz)
-  }
-
-  the_rest_add_nothing(all_poses, kept_poses, kept)
-}
-
-proof fn same_pose(whole: Cue, part: Cue, kept: [Int], at: Int, tick: Int, tick_hz: Positive) {
-  require Int.min_value() <= tick <= Int.max_value(), is_part_of(whole, part, kept, tick_hz)
-  require every other, layer in whole.layers {
-    kept.has(other) or not layer.plays_in(tick, tick, tick_hz)
-  }
-
-  require 0 <= at < kept.size
-
-  spec (own, original) = (part.layers[at], whole.layers[kept[at]])
-  claim identical(own.pose_at(tick, tick_hz), original.pose_at(tick, tick_hz))
-
-  if tick == original.last_tick(tick_hz) {
-    prove every other, position in kept {
-      takes_last_tick(own, part.layers[other], tick_hz)
-        == takes_last_tick(original, whole.layers[position], tick_hz)
-    }
-
-    prove every other, later in whole.layers {
-      if takes_last_tick(original, later, tick_hz) { kept.has(other) }
-    }
-
-    prove own.gives_way == original.gives_way
-  }
 }

@@ -1,5 +1,7 @@
 // Measures the legs at one tick after another, without visiting every effect of the cue each time.
-import ./cue { Cue, excerpt_is_exact }
+import ./cue { Cue }
+import ./excerpt { Excerpt, has_same_readings }
+import ./input { Positive }
 import ./motion { Reading }
 import ./platform { Platform, leg_count }
 
@@ -13,16 +15,17 @@ pub type Player {
   pub readonly cue: Cue,
   first_tick: Int,
   last_tick: Int,
-  excerpt: Cue,
+  excerpt: Excerpt,
 }
   claim Int.min_value() + 2 <= @first_tick
-  claim identical(@excerpt, @cue.excerpt(@first_tick - 2, @last_tick, @platform.tick_hz))
+  claim @excerpt.is_of(@cue, @platform.tick_hz)
+  claim @excerpt.covers(@cue, @first_tick - 2, @last_tick, @platform.tick_hz)
 
 pub fn Player.new(platform: Platform, cue: Cue) -> Player {
   claim identical(result.platform, platform) and identical(result.cue, cue)
 
-  excerpt = cue.excerpt(-2, 0, platform.tick_hz)
-  Player { platform, cue, first_tick: 0, last_tick: 0, excerpt }
+  // No effect plays before tick 0, and the first reading replaces this excerpt.
+  Player { platform, cue, first_tick: 0, last_tick: -1, excerpt: Excerpt(cue, []) }
 }
 
 // This takes ticks in any order, and is quick if they rise one at a time.
@@ -32,11 +35,13 @@ pub fn Player.readings_at(edit self, tick: Int) -> [Reading; leg_count] {
 
   if not (@first_tick <= tick <= @last_tick) {
     (@first_tick, @last_tick) = (tick, tick + excerpt_ticks - 1)
-    @excerpt = @cue.excerpt(@first_tick - 2, @last_tick, @platform.tick_hz)
+    @excerpt = playing_in(@cue, @first_tick - 2, @last_tick, @platform.tick_hz)
   }
 
-  proof excerpt_is_exact(@cue, @first_tick - 2, @last_tick, tick - 2, @platform.tick_hz)
-  proof excerpt_is_exact(@cue, @first_tick - 2, @last_tick, tick - 1, @platform.tick_hz)
-  proof excerpt_is_exact(@cue, @first_tick - 2, @last_tick, tick, @platform.tick_hz)
-  motion.readings_at(@platform, @excerpt, tick)
+  proof has_same_readings(@excerpt, @cue, @platform, tick)
+  motion.readings_at(@platform, @excerpt.cue, tick)
+}
+
+fn playing_in(cue: Cue, first: Int, last: Int, tick_hz: Positive) -> Excerpt {
+  Excerpt.matching(cue, layer => layer.plays_in(first, last, tick_hz))
 }

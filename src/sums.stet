@@ -36,7 +36,7 @@ pub proof fn the_rest_add_nothing(all: [Pose], some_of: [Pose], kept: [Int]) {
 }
 
 // Adding 0 would change a -0, but a sum that starts from 0 never is one.
-pub proof fn neutral_leaves_a_sum(poses: [Pose]) {
+proof fn neutral_leaves_a_sum(poses: [Pose]) {
   claim identical(sum_of(poses) + pose.neutral, sum_of(poses))
 
   if poses.size > 0 {

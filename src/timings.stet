@@ -57,8 +57,8 @@ pub fn delayed_start(start: Seconds, ticks: Int, tick_hz: Positive) -> F64 {
   start + F64(ticks) / tick_hz
 }
 
-pub fn delayed(layer: Layer, ticks: [Int], tick_hz: Positive) -> Layer {
-  claim identical(result, moved(layer, ticks, tick_hz))
+pub fn delayed(take layer: Layer, ticks: [Int], tick_hz: Positive) -> Layer {
+  claim identical(result, moved(old layer, ticks, tick_hz))
 
   window = layer.window else return layer
   start = Seconds.of(delayed_start(layer.start, ticks[window], tick_hz))
