@@ -9,15 +9,40 @@ import ./handover
 import ./input { Positive }
 import ./layer { Layer }
 import ./motion
-import ./nearby { Index, Nearby }
-import ./passing { are_within, tick_passes, timing_passes }
-import ./platform { Platform }
+import ./nearby { Index, Nearby, is_touched }
+import ./passing { are_within, every_tick_passes, tick_passes, timing_passes }
+import ./platform { Lengths, Platform }
 import ./player { Player }
 import ./strain { Share }
 import ./timings
 
 // The share is the worst leg's, or 0 if no leg moves.
 pub data Grade { fails: Bool, share: Share }
+
+// This is the grade of no ticks, which leaves any other as it is when they're combined.
+const at_rest = Grade { fails: false, share: 0.0 }
+
+// Returns the grade of both groups of ticks together.
+fn Grade.combined(self, other: Grade) -> Grade {
+  Grade {
+    fails: @fails or other.fails,
+    share: if other.share > @share { other.share } else { @share },
+  }
+}
+
+fn grade_tick(edit player: Player, neutral_lengths: Lengths, tick: Int) -> Grade {
+  proved require identical(neutral_lengths, motion.neutral_lengths(player.platform))
+
+  claim identical(player.platform, old player.platform) and identical(player.cue, old player.cue)
+  claim result.fails == not tick_passes(player.platform, player.cue, tick)
+  claim result.share == strain.largest_share_at(player.platform, player.cue, tick)
+
+  readings = player.readings_at(tick)
+  Grade {
+    fails: not are_within(player.platform, readings),
+    share: strain.largest_share(player.platform, neutral_lengths, readings),
+  }
+}
 
 data Peak { tick: Int, share: Share }
 
@@ -94,12 +119,9 @@ fn measure_backdrop(platform: Platform, excerpt: Excerpt, tick_count: Int) -> Ba
       0 <= peak.tick < tick and peak.share == strain.largest_share_at(platform, fixed, peak.tick)
     }
 
-    readings = player.readings_at(tick)
-    passes = are_within(platform, readings)
-    share = strain.largest_share(platform, neutral_lengths, readings)
-    prove share == strain.largest_share_at(platform, fixed, tick)
-    if not passes { failing_ticks.push(tick) }
-    if share > 0.0 { peaks.push(Peak { tick, share }) }
+    grade = grade_tick(edit player, neutral_lengths, tick)
+    if grade.fails { failing_ticks.push(tick) }
+    if grade.share > 0.0 { peaks.push(Peak { tick, share: grade.share }) }
   }
 
   peaks.sort_with((a, b) => a.share > b.share)
@@ -117,80 +139,30 @@ fn grade_timing(platform: Platform, index: Index, timing: Int, backdrop: Backdro
   claim result.fails == not timing_passes(platform, cue, timing)
   claim result.share == worst_share(platform, timings.played(cue, timing, platform.tick_hz))
 
-  Nearby { excerpt, touched, tick_count } = index.nearby(timing)
-  spec timed = timings.played(cue, timing, platform.tick_hz)
-  spec fixed = backdrop.excerpt.cue
-  prove is_timing_of(cue, timed, platform.tick_hz)
+  nearby = index.nearby(timing)
+  untouched = backdrop.grade_without(nearby.touched, nearby.tick_count)
+  touched = grade_ticks(platform, nearby.excerpt.cue, nearby.touched)
 
-  // At a tick that isn't touched, the backdrop has this timing's readings.
-  prove every tick in 0..tick_count {
-    if not touched.has(tick) {
-      tick_passes(platform, fixed, tick) == tick_passes(platform, timed, tick)
-        and strain.largest_share_at(platform, fixed, tick)
-          == strain.largest_share_at(platform, timed, tick)
-    }
-  } by {
-    backdrop_is_exact(platform, cue, backdrop.excerpt, timed, tick)
-  }
-
-  // At a tick that is, the excerpt has them.
-  prove every tick in touched {
-    identical(
-      motion.readings_at(platform, excerpt.cue, tick),
-      motion.readings_at(platform, timed, tick),
-    )
-  }
-
-  prove every tick in touched {
-    tick_passes(platform, excerpt.cue, tick) == tick_passes(platform, timed, tick)
-      and strain.largest_share_at(platform, excerpt.cue, tick)
-        == strain.largest_share_at(platform, timed, tick)
-  }
-
-  untouched = backdrop.grade_without(touched, tick_count)
-  measured = measure_ticks(platform, excerpt.cue, touched)
-
-  // So the two grades cover all of its ticks between them.
-  prove every tick in 0..tick_count {
-    touched.has(tick) or strain.largest_share_at(platform, fixed, tick) <= untouched.share
-  }
-
-  prove untouched.fails == any tick in 0..tick_count {
-    not touched.has(tick) and not tick_passes(platform, timed, tick)
-  }
-
-  prove untouched.share == 0.0 or any tick in 0..tick_count {
-    strain.largest_share_at(platform, timed, tick) == untouched.share
-  }
-
-  prove (untouched.fails or measured.fails)
-    == any tick in 0..tick_count { not tick_passes(platform, timed, tick) }
-  prove every tick in touched {
-    strain.largest_share_at(platform, timed, tick) <= measured.share
-  }
-
-  share = if measured.share > untouched.share { measured.share } else { untouched.share }
-  proof strain.is_the_worst(platform, timed, share)
-  Grade { fails: untouched.fails or measured.fails, share }
+  spec whole = timings.played(cue, timing, platform.tick_hz)
+  proof the_backdrop_grades_the_rest(platform, cue, whole, backdrop, nearby.touched)
+  proof the_excerpt_grades_the_touched(platform, whole, nearby, touched)
+  proof the_two_grade_it_all(platform, whole, nearby.touched, untouched, touched)
+  untouched.combined(touched)
 }
 
-fn measure_ticks(platform: Platform, cue: Cue, ticks: Set<Int>) -> Grade {
+fn grade_ticks(platform: Platform, cue: Cue, ticks: Set<Int>) -> Grade {
   claim result.fails == any tick in ticks { not tick_passes(platform, cue, tick) }
   claim every tick in ticks { strain.largest_share_at(platform, cue, tick) <= result.share }
-
   claim result.share == 0.0
     or any tick in ticks { strain.largest_share_at(platform, cue, tick) == result.share }
 
   neutral_lengths = motion.neutral_lengths(platform)
-  var grade = Grade { fails: false, share: 0.0 }, player = Player(platform, cue)
+  var grade = at_rest, player = Player(platform, cue)
   for tick in ticks {
-    readings = player.readings_at(tick)
-    passes = are_within(platform, readings)
-    share = strain.largest_share(platform, neutral_lengths, readings)
-    prove passes == tick_passes(platform, cue, tick)
-    prove share == strain.largest_share_at(platform, cue, tick)
-    if not passes { grade.fails = true }
-    if share > grade.share { grade.share = share }
+    next = grade_tick(edit player, neutral_lengths, tick)
+    prove next.fails == not tick_passes(platform, cue, tick)
+    prove next.share == strain.largest_share_at(platform, cue, tick)
+    grade = grade.combined(next)
   }
 
   grade
@@ -216,30 +188,126 @@ fn Backdrop.grade_without(self, touched: Set<Int>, end: Int) -> Grade {
   }
 }
 
+// The rest proves that grading a timing in two parts gives the grade of all of it.
+
+// This is the grade of just these ticks of the cue.
+spec fn Grade.is_of(self, platform: Platform, cue: Cue, ticks: Set<Int>) -> Bool {
+  @fails == (any tick in ticks { not tick_passes(platform, cue, tick) })
+    and (every tick in ticks { strain.largest_share_at(platform, cue, tick) <= @share })
+    and (@share == 0.0
+      or any tick in ticks { strain.largest_share_at(platform, cue, tick) == @share })
+}
+
+// The same, for the cue's other ticks.
+spec fn Grade.is_of_all_but(self, platform: Platform, cue: Cue, ticks: Set<Int>) -> Bool {
+  end = cue.tick_count(platform.tick_hz)
+  @fails == (any tick in 0..end { not ticks.has(tick) and not tick_passes(platform, cue, tick) })
+    and (every tick in 0..end {
+      ticks.has(tick) or strain.largest_share_at(platform, cue, tick) <= @share
+    })
+    and (@share == 0.0
+      or any tick in 0..end { strain.largest_share_at(platform, cue, tick) == @share })
+}
+
 // The two cues have the same effects and strength, but the second may have moved those with
 // windows.
-spec fn is_timing_of(cue: Cue, timed: Cue, tick_hz: Positive) -> Bool {
-  timed.strength == cue.strength
-    and timed.layers.size == cue.layers.size
-    and handover.are_marked(timed.layers, tick_hz)
+spec fn is_timing_of(cue: Cue, whole: Cue, tick_hz: Positive) -> Bool {
+  whole.strength == cue.strength
+    and whole.layers.size == cue.layers.size
+    and handover.are_marked(whole.layers, tick_hz)
     and every at, layer in cue.layers {
       layer.window is not none
-        or identical(timed.layers[at], Layer { ..layer, gives_way: timed.layers[at].gives_way })
+        or identical(whole.layers[at], Layer { ..layer, gives_way: whole.layers[at].gives_way })
     }
 }
 
-// While the effects that move are silent, a timing has exactly the backdrop's readings.
-proof fn backdrop_is_exact(platform: Platform, cue: Cue, fixed: Excerpt, timed: Cue, tick: Int) {
-  require is_backdrop_of(cue, fixed, platform.tick_hz)
-  require 0 <= tick <= Int.max_value(), is_timing_of(cue, timed, platform.tick_hz)
-  require every at, layer in cue.layers {
-    layer.window is none or not timed.layers[at].plays_in(tick - 2, tick, platform.tick_hz)
+// At a tick that isn't touched, the backdrop has the whole timing's readings.
+proof fn the_backdrop_grades_the_rest(
+  platform: Platform,
+  cue: Cue,
+  whole: Cue,
+  backdrop: Backdrop,
+  touched: Set<Int>,
+) {
+  spec hz = platform.tick_hz
+  spec end = whole.tick_count(hz)
+
+  require is_backdrop_of(cue, backdrop.excerpt, hz), backdrop.is_measured(platform)
+  require is_timing_of(cue, whole, hz), end <= backdrop.tick_count
+  require every at, layer in whole.layers {
+    cue.layers[at].window is none or is_touched(touched, layer, hz)
   }
 
-  claim identical(
-    motion.readings_at(platform, fixed.cue, tick),
-    motion.readings_at(platform, timed, tick),
-  )
+  claim backdrop.grade_without(touched, end).is_of_all_but(platform, whole, touched)
 
-  has_same_readings(fixed, timed, platform, tick)
+  fixed = backdrop.excerpt.cue
+  prove backdrop.excerpt.is_of(whole, hz)
+  prove every tick in 0..end {
+    if not touched.has(tick) {
+      tick_passes(platform, fixed, tick) == tick_passes(platform, whole, tick)
+        and strain.largest_share_at(platform, fixed, tick)
+          == strain.largest_share_at(platform, whole, tick)
+    }
+  } by {
+    prove every at, layer in whole.layers {
+      cue.layers[at].window is none or not layer.plays_in(tick - 2, tick, hz)
+    }
+
+    has_same_readings(backdrop.excerpt, whole, platform, tick)
+  }
+
+  grade = backdrop.grade_without(touched, end)
+  prove every tick in 0..end {
+    touched.has(tick) or strain.largest_share_at(platform, fixed, tick) <= grade.share
+  }
+}
+
+// At a tick that is, the excerpt has them.
+proof fn the_excerpt_grades_the_touched(
+  platform: Platform,
+  whole: Cue,
+  nearby: Nearby,
+  grade: Grade,
+) {
+  spec (excerpt, hz) = (nearby.excerpt.cue, platform.tick_hz)
+
+  require grade.is_of(platform, excerpt, nearby.touched)
+  require every tick in nearby.touched {
+    tick >= 0 and every needed in tick - 2..tick + 1 {
+      identical(excerpt.pose_at(needed, hz), whole.pose_at(needed, hz))
+    }
+  }
+
+  claim grade.is_of(platform, whole, nearby.touched)
+
+  prove every tick in nearby.touched {
+    identical(
+      motion.readings_at(platform, excerpt, tick),
+      motion.readings_at(platform, whole, tick),
+    )
+  }
+
+  prove every tick in nearby.touched {
+    tick_passes(platform, excerpt, tick) == tick_passes(platform, whole, tick)
+      and strain.largest_share_at(platform, excerpt, tick)
+        == strain.largest_share_at(platform, whole, tick)
+  }
+}
+
+// So the two grades cover all of its ticks between them.
+proof fn the_two_grade_it_all(
+  platform: Platform,
+  whole: Cue,
+  ticks: Set<Int>,
+  untouched: Grade,
+  touched: Grade,
+) {
+  require every tick in ticks { 0 <= tick < whole.tick_count(platform.tick_hz) }
+  require untouched.is_of_all_but(platform, whole, ticks), touched.is_of(platform, whole, ticks)
+
+  spec grade = untouched.combined(touched)
+  claim grade.fails == not every_tick_passes(platform, whole)
+  claim grade.share == worst_share(platform, whole)
+
+  strain.is_the_worst(platform, whole, grade.share)
 }
