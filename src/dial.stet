@@ -87,14 +87,14 @@ pub proof fn a_strength_keeps_the_timing(
   require at < cue.layers.size
 
   spec dial = Dial.layer(at)
-  spec before = timings.played(cue, timing, tick_hz)
+  spec before = timings.timed_spec(cue, timing, tick_hz)
   claim if dial.turned_to(strength, cue) returns turned
       and dial.turned_to(strength, before) returns weaker {
-    identical(timings.played(turned, timing, tick_hz), weaker)
+    identical(timings.timed_spec(turned, timing, tick_hz), weaker)
   }
 
   if dial.turned_to(strength, cue) returns turned {
-    after = timings.played(turned, timing, tick_hz)
+    after = timings.timed_spec(turned, timing, tick_hz)
     prove every other, layer in before.layers {
       identical(after.layers[other], Layer {
         ..layer,

@@ -76,8 +76,8 @@ pub fn LocatedSheet.load_cues(self, tick_hz: Positive) -> List<Cue> {
   // No timing of any cue is too long to check.
   claim if succeeds {
     every cue in result {
-      every timing in 0..timings.combinations(cue.windows) {
-        timings.played(cue, timing, tick_hz).tick_count(tick_hz) <= 100_000_000
+      every timing in 0..timings.count_spec(cue.windows) {
+        timings.timed_spec(cue, timing, tick_hz).tick_count(tick_hz) <= 100_000_000
       }
     }
   }

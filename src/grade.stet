@@ -78,7 +78,7 @@ pub fn each_timing(platform: Platform, cue: Cue) -> List<Grade> {
   claim result.size == timings.count(cue.windows)
   claim every timing, each in result {
     each.fails == not timing_passes(platform, cue, timing)
-      and each.share == worst_share(platform, timings.played(cue, timing, platform.tick_hz))
+      and each.share == worst_share(platform, timings.timed_spec(cue, timing, platform.tick_hz))
   }
 
   count = timings.count(cue.windows)
@@ -89,8 +89,8 @@ pub fn each_timing(platform: Platform, cue: Cue) -> List<Grade> {
 }
 
 // The claims use this. It goes through all of one timing.
-pub fn worst_share(platform: Platform, played: Cue) -> F64 {
-  strain.find_worst(platform, played)?.share else 0.0
+pub fn worst_share(platform: Platform, cue: Cue) -> F64 {
+  strain.find_worst(platform, cue)?.share else 0.0
 }
 
 // The excerpt has just the effects that stay put, with their handovers to each other.
@@ -137,13 +137,13 @@ fn grade_timing(platform: Platform, index: Index, timing: Int, backdrop: Backdro
     backdrop.is_measured(platform)
 
   claim result.fails == not timing_passes(platform, cue, timing)
-  claim result.share == worst_share(platform, timings.played(cue, timing, platform.tick_hz))
+  claim result.share == worst_share(platform, timings.timed_spec(cue, timing, platform.tick_hz))
 
   nearby = index.nearby(timing)
   untouched = backdrop.grade_without(nearby.touched, nearby.tick_count)
   touched = grade_ticks(platform, nearby.excerpt.cue, nearby.touched)
 
-  spec whole = timings.played(cue, timing, platform.tick_hz)
+  spec whole = timings.timed_spec(cue, timing, platform.tick_hz)
   proof the_backdrop_grades_the_rest(platform, cue, whole, backdrop, nearby.touched)
   proof the_excerpt_grades_the_touched(platform, whole, nearby, touched)
   proof the_two_grade_it_all(platform, whole, nearby.touched, untouched, touched)

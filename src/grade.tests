@@ -6,10 +6,10 @@ import ./scenes { Joint, Plan, Rig }
 // Goes through all of the cue for each timing.
 fn plain_grades(platform: Platform, cue: Cue) -> List<Grade> {
   List.filled_by(timings.count(cue.windows), timing => {
-    timed = timings.timed(cue, timing, platform.tick_hz)
+    timed_cue = timings.timed(cue, timing, platform.tick_hz)
     Grade {
-      fails: not findings.find(platform, timed).is_empty(),
-      share: strain.find_worst(platform, timed)?.share else 0.0,
+      fails: not findings.find(platform, timed_cue).is_empty(),
+      share: strain.find_worst(platform, timed_cue)?.share else 0.0,
     }
   })
 }

@@ -5,7 +5,7 @@ import ./handover { are_marked }
 import ./input { Positive }
 import ./layer { Layer }
 import ./sums { is_rising }
-import ./timings { moved }
+import ./timings { delayed_spec }
 
 const block_ticks = 64
 
@@ -85,7 +85,7 @@ pub data Nearby { excerpt: Excerpt, touched: Set<Int>, tick_count: Int }
 pub fn Index.nearby(self, timing: Int) -> Nearby {
   proved require timing >= 0, not @cue.windows.is_empty() or are_marked(@cue.layers, @tick_hz)
 
-  spec whole = timings.played(@cue, timing, @tick_hz)
+  spec whole = timings.timed_spec(@cue, timing, @tick_hz)
   claim result.tick_count == whole.tick_count(@tick_hz)
   claim every at, layer in whole.layers {
     @cue.layers[at].window is none or is_touched(result.touched, layer, @tick_hz)
@@ -109,7 +109,7 @@ pub fn Index.nearby(self, timing: Int) -> Nearby {
 
   prove every at, layer in whole.layers {
     identical(layer, Layer {
-      ..moved(@cue.layers[at], delays, @tick_hz),
+      ..delayed_spec(@cue.layers[at], delays, @tick_hz),
       gives_way: layer.gives_way,
     })
   }

@@ -29,5 +29,5 @@ pub spec fn every_tick_passes(platform: Platform, cue: Cue) -> Bool {
 }
 
 pub spec fn timing_passes(platform: Platform, cue: Cue, timing: Int) -> Bool {
-  every_tick_passes(platform, timings.played(cue, timing, platform.tick_hz))
+  every_tick_passes(platform, timings.timed_spec(cue, timing, platform.tick_hz))
 }

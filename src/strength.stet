@@ -37,7 +37,7 @@ fn failing_tick_in(platform: Platform, cue: Cue, start: Int, end: Int) -> Int? {
 }
 
 pub spec fn passes_at(platform: Platform, cue: Cue, dial: Dial, strength: Percent) -> Bool {
-  dial.turned_to(strength, cue) returns _ and every timing in 0..timings.combinations(cue.windows) {
+  dial.turned_to(strength, cue) returns _ and every timing in 0..timings.count_spec(cue.windows) {
     timing_passes(platform, dial.turned_to(strength, cue), timing)
   }
 }
@@ -184,12 +184,12 @@ pub fn suggest(
 
 // A strength that fails in one timing doesn't pass.
 proof fn a_timing_decides(platform: Platform, cue: Cue, timing: Int, at: Size, strength: Percent) {
-  require 0 <= timing < timings.combinations(cue.windows), timing <= Int.max_value()
+  require 0 <= timing < timings.count_spec(cue.windows), timing <= Int.max_value()
   require at < cue.layers.size
 
-  spec played = timings.played(cue, timing, platform.tick_hz)
+  spec spec_cue = timings.timed_spec(cue, timing, platform.tick_hz)
   claim if passes_at(platform, cue, :layer(at), strength) {
-    passes_at(platform, played, :layer(at), strength)
+    passes_at(platform, spec_cue, :layer(at), strength)
   }
 
   a_strength_keeps_the_timing(cue, timing, at, strength, platform.tick_hz)

@@ -30,8 +30,8 @@ pub fn run(platform: Platform, cue: Cue) -> Survey {
   claim every timing in 0..count {
     if timing_passes(platform, cue, timing) == (result.failed == 0) {
       (share, largest) = (
-        worst_share(platform, timings.played(cue, timing, platform.tick_hz)),
-        worst_share(platform, timings.played(cue, result.worst_timing, platform.tick_hz)),
+        worst_share(platform, timings.timed_spec(cue, timing, platform.tick_hz)),
+        worst_share(platform, timings.timed_spec(cue, result.worst_timing, platform.tick_hz)),
       )
       share < largest or (share == largest and timing >= result.worst_timing)
     }

@@ -54,7 +54,7 @@ pub fn check(platform: Platform, cue: Cue, step: Step = 1) -> Verdict {
 
   // A cue passes exactly when every leg is within all of its limits at every tick of every timing.
   claim result.passes() == every timing in 0..timings.count(cue.windows) {
-    has_no_fault(platform, timings.played(cue, timing, hz))
+    has_no_fault(platform, timings.timed_spec(cue, timing, hz))
   }
 
   claim result.survey is not some(counted) or result.passes() == (counted.failed == 0)
@@ -83,14 +83,14 @@ pub fn check(platform: Platform, cue: Cue, step: Step = 1) -> Verdict {
   // So it has no findings exactly when every timing passes.
   prove found.is_empty() == timing_passes(platform, cue, worst_timing)
   prove found.is_empty()
-    == every timing in 0..timings.combinations(cue.windows) { timing_passes(platform, cue, timing) }
+    == every timing in 0..timings.count_spec(cue.windows) { timing_passes(platform, cue, timing) }
 
-  prove every timing in 0..timings.combinations(cue.windows) {
+  prove every timing in 0..timings.count_spec(cue.windows) {
     if timing_passes(platform, cue, timing) {
-      has_no_fault(platform, timings.played(cue, timing, hz))
+      has_no_fault(platform, timings.timed_spec(cue, timing, hz))
     }
   } by {
-    tests_agree(platform, timings.played(cue, timing, hz))
+    tests_agree(platform, timings.timed_spec(cue, timing, hz))
   }
 
   worst = strain.find_worst(platform, shown)
@@ -117,21 +117,21 @@ pub proof fn a_pass_is_safe(platform: Platform, cue: Cue, timing: Int, leg: LegI
   require Int.min_value() + 2 <= tick <= Int.max_value()
 
   claim if check(platform, cue) returns verdict and verdict.passes() {
-    if timed(cue, timing, platform.tick_hz) returns played
-        and motion.readings_at(platform, played, tick) returns readings {
+    if timed(cue, timing, platform.tick_hz) returns timed_cue
+        and motion.readings_at(platform, timed_cue, tick) returns readings {
       is_within(readings[leg], platform.legs[leg].limits)
     }
   }
 
-  if timed(cue, timing, platform.tick_hz) returns played {
-    if tick < 0 or tick >= played.tick_count(platform.tick_hz) {
-      motion.is_at_rest_outside(platform, played, tick, leg)
+  if timed(cue, timing, platform.tick_hz) returns timed_cue {
+    if tick < 0 or tick >= timed_cue.tick_count(platform.tick_hz) {
+      motion.is_at_rest_outside(platform, timed_cue, tick, leg)
     } else if check(platform, cue) returns verdict and verdict.passes() {
       // Inside the cue, each of the four limits was checked.
-      prove not findings.is_failing(platform, played, leg, :min_length, tick)
-        and not findings.is_failing(platform, played, leg, :max_length, tick)
-        and not findings.is_failing(platform, played, leg, :speed, tick)
-        and not findings.is_failing(platform, played, leg, :acceleration, tick)
+      prove not findings.is_failing(platform, timed_cue, leg, :min_length, tick)
+        and not findings.is_failing(platform, timed_cue, leg, :max_length, tick)
+        and not findings.is_failing(platform, timed_cue, leg, :speed, tick)
+        and not findings.is_failing(platform, timed_cue, leg, :acceleration, tick)
     }
   }
 }
@@ -149,16 +149,22 @@ pub proof fn no_timing_is_worse(
   require 0 <= timing < timings.count(cue.windows)
 
   claim if check(platform, cue) returns verdict
-      and timed(cue, timing, platform.tick_hz) returns played {
-    if 0 <= tick < played.tick_count(platform.tick_hz)
-        and grade.worst_share(platform, timings.played(cue, timing, platform.tick_hz)) returns _ {
-      not (strain.share_at(platform, played, leg, limit, tick) > (verdict.worst?.share else 0.0))
+      and timed(cue, timing, platform.tick_hz) returns timed_cue {
+    if 0 <= tick < timed_cue.tick_count(platform.tick_hz)
+        and grade.worst_share(
+          platform,
+          timings.timed_spec(cue, timing, platform.tick_hz),
+        ) returns _ {
+      not (strain.share_at(platform, timed_cue, leg, limit, tick) > (verdict.worst?.share else 0.0))
         or (timing_passes(platform, cue, timing) and not verdict.passes())
     }
   }
 
   if check(platform, cue) returns verdict
-      and grade.worst_share(platform, timings.played(cue, timing, platform.tick_hz)) returns share {
+      and grade.worst_share(
+        platform,
+        timings.timed_spec(cue, timing, platform.tick_hz),
+      ) returns share {
     // The survey has already compared this timing's worst leg with the one that's shown.
     prove share <= (verdict.worst?.share else 0.0)
       or (timing_passes(platform, cue, timing) and not verdict.passes())
