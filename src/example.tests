@@ -1,15 +1,14 @@
 // Runs the real main on the example's platform, with cases whose output the owner gave.
 import server/scenarios { CommandResult, run_command, write_file }
-import ./main
+import ./machine { with_platform, write_sheet }
 
 const platform_json: [u8] = embed "../example/platform.json"
 const turbulence_csv: [u8] = embed "../example/effects/turbulence.csv"
 const touchdown_csv: [u8] = embed "../example/effects/touchdown.csv"
 
 fn with_example(tick_hz: Int, cues: Str, scene: fn()) {
-  scenarios.run(main.main, autostart: false, () => {
-    write_file("platform.json", platform_json.replace(`"tick_hz": 50`, "\"tick_hz\": {tick_hz}"))
-    write_file("cues.json", "\{\"cues\": [{cues}]}")
+  with_platform(platform_json.replace(`"tick_hz": 50`, "\"tick_hz\": {tick_hz}"), () => {
+    write_sheet("cues.json", cues)
     scene()
   })
 }

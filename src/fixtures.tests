@@ -3,7 +3,7 @@ import vectors { vec3 }
 import ./cue { Cue, Window }
 import ./effect
 import ./handover
-import ./layer { Layer }
+import ./layer { Layer, Percent }
 import ./platform { Leg, Limits, Platform, per_leg }
 
 // Six upright legs, each 1,000 mm long at neutral, so that heave is exactly a leg's change in
@@ -65,6 +65,16 @@ pub fn with_windows(layers: [(Layer, Int)]) -> Cue {
 }
 
 pub fn heave_cue(heights: [Int]) -> Cue { Cue { name: "cue", layers: [heave_layer(heights)] } }
+
+// Takes the cues' JSON, with commas between them.
+pub fn sheet_json(cues: Str) -> Text { "\{\"cues\": [{cues}]}" }
+
+// Takes the JSON of each effect.
+pub fn cue_json(name: Str, strength: Percent, effects: [Text]) -> Text {
+  """
+    \{"name": "{name}", "strength_percent": {strength}, "effects": [{effects.join(", ")}]}
+    """
+}
 
 pub const upright_platform_json = `
   {

@@ -1,7 +1,7 @@
 import server/scenarios { run_command, write_file }
-import ./fixtures { cue_of, layer_of, upright_platform, upright_platform_json }
+import ./fixtures { cue_json, cue_of, layer_of, upright_platform, upright_platform_json }
 import ./layer { Layer, Percent }
-import ./main
+import ./machine { with_platform, write_sheet }
 import ./report
 import ./verdict
 
@@ -29,30 +29,29 @@ test "cutting an effect into files changes neither its verdict nor its table" (
     }
   }
 
-  scenarios.run(main.main, autostart: false, () => {
-    write_file("rig.json", upright_platform_json)
-    write_sheet("whole", [(0, 0, whole)], strength)
-    write_sheet("cut", pieces.sorted_by(piece => piece.0), strength)
-    expect run_command("rig.json cut.json --table A")
-      == run_command("rig.json whole.json --table A")
+  with_platform(upright_platform_json, () => {
+    write_pieces("whole", [(0, 0, whole)], strength)
+    write_pieces("cut", pieces.sorted_by(piece => piece.0), strength)
+    expect run_command("platform.json cut.json --table A")
+      == run_command("platform.json whole.json --table A")
     expect about_whole_cue("cut") == about_whole_cue("whole")
   })
 }
 
-fn write_sheet(name: Str, pieces: [(u8, Int, Text)], strength: Percent) {
+// Writes a file for each piece, and a sheet whose one cue plays them all.
+fn write_pieces(name: Str, pieces: [(u8, Int, Text)], strength: Percent) {
   var effects = List<Text>()
   for at, piece in pieces {
     write_file("{name}{at}.csv", piece.2)
     effects.push("\{\"file\": \"{name}{at}.csv\", \"start_s\": {F64(piece.1) / 20.0}}")
   }
 
-  fields = "\"strength_percent\": {strength}, \"effects\": [{effects.join(", ")}]"
-  write_file("{name}.json", "\{\"cues\": [\{\"name\": \"A\", {fields}}]}")
+  write_sheet("{name}.json", cue_json("A", strength, effects))
 }
 
 // Each piece can get a warning or a suggestion of its own, so those lines are left out.
 fn about_whole_cue(name: Str) -> List<Text> {
-  lines = run_command("rig.json {name}.json").stdout.lines().map(line => "{line}")
+  lines = run_command("platform.json {name}.json").stdout.lines().map(line => "{line}")
   lines.filter(line => not line.contains("Warning:") and not line.contains("only effect"))
 }
 

@@ -1,12 +1,12 @@
 // These tests run the real main on a simulated machine.
 import server/scenarios { CommandResult, run_command, start_command, write_file }
 import ./fixtures { upright_platform_json }
+import ./machine { with_platform, write_sheet }
 
 // Runs a test's commands beside a platform, and a folder that has these cues and a few effects.
 fn with_cues(cues: Str, scene: fn()) {
-  scenarios.run(main, autostart: false, () => {
-    write_file("rig.json", upright_platform_json)
-    write_file("show/cues.json", "\{\"cues\": [{cues}]}")
+  with_platform(upright_platform_json, () => {
+    write_sheet("show/cues.json", cues)
     write_file("show/bump.csv", "time_s,heave_mm\n0,0\n0.1,5\n0.2,0\n")
     write_file("show/swell.csv", "time_s,heave_mm\n0,0\n1,60\n2,0\n")
     write_file("common/dip.csv", "time_s,heave_mm\n0,0\n0.1,-2\n0.2,0\n")
@@ -15,7 +15,7 @@ fn with_cues(cues: Str, scene: fn()) {
 }
 
 fn run_on_cues(options: Str = "") -> CommandResult {
-  run_command("rig.json show/cues.json {options}")
+  run_command("platform.json show/cues.json {options}")
 }
 
 fn refusal(message: Str) -> CommandResult {
@@ -59,7 +59,7 @@ test "one failing cue exits with 1, and the others are still checked" with scena
 
     """
   with_cues("{double_swell}, {bump}", () => {
-    write_file("rig.json", upright_platform_json.replace("1500", "2400"))
+    write_file("platform.json", upright_platform_json.replace("1500", "2400"))
     expect run_on_cues() == CommandResult { exit_code: 1, stdout: expected }
   })
 }
@@ -70,7 +70,7 @@ test "a suggested strength passes when it's written in the sheet, and 1% more fa
   extra = each(0, 1)
   cue = double_swell.replace(before, "\"strength_percent\": {highest + extra}, {before}")
   with_cues(cue, () => {
-    write_file("rig.json", upright_platform_json.replace("1500", "2400"))
+    write_file("platform.json", upright_platform_json.replace("1500", "2400"))
     expect run_on_cues().exit_code == extra
   })
 }
@@ -158,7 +158,7 @@ test "an effect that no tick sees doesn't pass without a warning" with scenarios
 
     """
   with_cues(bump, () => {
-    write_file("rig.json", upright_platform_json.replace(": 10,", ": {tick_hz},"))
+    write_file("platform.json", upright_platform_json.replace(": 10,", ": {tick_hz},"))
     write_file("show/bump.csv", "time_s,heave_mm\n{rows}")
     expect run_on_cues() == CommandResult { stdout: expected }
   })
@@ -255,7 +255,7 @@ test "a sheet is refused exactly when some timing of a cue has over 100,000,000 
   // Asking for the other cue's table reads the whole sheet, without going through this one's ticks.
   other = `{"file": "bump.csv", "latest_start_s": 4}`
   with_cues("{bump}, \{\"name\": \"Long\", \"effects\": [{effects}, {other}]}", () => {
-    write_file("rig.json", upright_platform_json.replace(": 10,", ": {hz},"))
+    write_file("platform.json", upright_platform_json.replace(": 10,", ": {hz},"))
     write_file("show/long.csv", "time_s,heave_mm\n0,0\n{F64(last_row) / 2.0 / hz},0\n")
     result = run_on_cues("--table Bump")
     if excess >= 2 {
@@ -274,17 +274,17 @@ test "a file that's missing or wrong is named" with scenarios {
     write_file("show/bump.csv", "time_s,heave_mm\n0,0\n1,up\n")
     expect run_on_cues() == refusal("show/bump.csv: line 3: heave_mm must be a number")
 
-    write_file("rig.json", upright_platform_json.replace(": 200", ": -1"))
-    expect run_on_cues() == refusal(`rig.json: "limits.max_speed_mm_s": must be more than 0`)
+    write_file("platform.json", upright_platform_json.replace(": 200", ": -1"))
+    expect run_on_cues() == refusal(`platform.json: "limits.max_speed_mm_s": must be more than 0`)
   })
 }
 
 test "a sheet that's missing or wrong, or names a missing effect, is named" with scenarios {
   with_cues("", () => {
-    expect run_command("rig.json none.json") == refusal("none.json: no such file or folder")
+    expect run_command("platform.json none.json") == refusal("none.json: no such file or folder")
     expect run_on_cues() == refusal(`show/cues.json: "cues": must list a cue`)
 
-    write_file("show/cues.json", `{"cues": [{"name": "Bump", "effects": [{"file": "none.csv"}]}]}`)
+    write_sheet("show/cues.json", `{"name": "Bump", "effects": [{"file": "none.csv"}]}`)
     expect run_on_cues() == refusal("show/none.csv: no such file or folder")
   })
 }
@@ -310,14 +310,14 @@ test "an effect whose name can't be a file's is refused" with scenarios {
 
 test "a command line that leaves out the sheet doesn't look like a pass" with scenarios {
   with_cues(bump, () => {
-    result = run_command("rig.json")
+    result = run_command("platform.json")
     expect result.exit_code == 2 and result.stdout == ""
   })
 }
 
 test "a reader that goes away ends the tool with 141" with scenarios {
   with_cues(bump, () => {
-    process = start_command("rig.json show/cues.json {each("", "--table Bump")}")
+    process = start_command("platform.json show/cues.json {each("", "--table Bump")}")
     process.close_output()
     expect process.wait_for_exit(1m) == 141
   })

@@ -1,5 +1,7 @@
+import ./fixtures { sheet_json }
+
 fn mistake_in(cues: Str) -> Text {
-  _ = parse("\{\"cues\": [{cues}]}") catch e { return e.message }
+  _ = parse(sheet_json(cues)) catch e { return e.message }
   "no mistake"
 }
 
@@ -56,7 +58,7 @@ fn cue_with(effects: [Str]) -> Text {
 }
 
 fn start_counts(effects: [Str], tick_hz: Positive) -> List<Int> {
-  cue = parse("\{\"cues\": [{cue_with(effects)}]}").cues[0]
+  cue = parse(sheet_json(cue_with(effects))).cues[0]
   cue.windows(tick_hz).map(window => Int(window.start_count))
 }
 

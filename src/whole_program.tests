@@ -5,8 +5,9 @@ import sim
 import server/scenarios { CommandResult, run_command, write_file }
 import ./cue { Cue }
 import ./findings { Finding }
+import ./fixtures { cue_json }
 import ./limit { Limit }
-import ./main
+import ./machine { with_platform, write_sheet }
 import ./motion
 import ./platform { Limits, Platform }
 import ./pose { Point }
@@ -29,20 +30,17 @@ fn limits_json(limits: Limits) -> Text {
 }
 
 // The last leg's limits are the shared ones, and the other legs have their own.
-fn write_platform(platform: Platform) {
+fn platform_json(platform: Platform) -> Text {
   legs = List.filled_by(6, at => {
     leg = platform.legs[at]
     own = if at == 5 { "" } else { ", \"limits\": {limits_json(leg.limits)}" }
     "\{\"base_mm\": {point_json(leg.base)}, \"cabin_mm\": {point_json(leg.cabin)}{own}}"
   })
 
-  write_file(
-    "rig.json",
+  """
+    \{"tick_hz": {platform.tick_hz}, "pivot_mm": {point_json(platform.pivot)},
+     "limits": {limits_json(platform.legs[5].limits)}, "legs": [{legs.join(", ")}]}
     """
-      \{"tick_hz": {platform.tick_hz}, "pivot_mm": {point_json(platform.pivot)},
-       "limits": {limits_json(platform.legs[5].limits)}, "legs": [{legs.join(", ")}]}
-      """,
-  )
 }
 
 // Each name is the start of all those before it, so only an exact match picks the right cue.
@@ -63,13 +61,10 @@ fn write_cues(scenes: [Scene], rate: Rate, extras: [Text] = []) {
         """)
     }
 
-    cues.push("""
-      \{"name": "{cue_name(at)}", "strength_percent": {scene.strength},
-       "effects": [{effects.join(", ")}]}
-      """)
+    cues.push(cue_json(cue_name(at), scene.strength, effects))
   }
 
-  write_file("cues.json", "\{\"cues\": [{cues.join(", ")}]}")
+  write_sheet("cues.json", cues.join(", "))
 }
 
 // Returns the words for a limit's fault, its allowance and its unit, and then its value.
@@ -187,10 +182,9 @@ test "the report and the exit code give each cue's verdict" (rig: Rig, scenes: S
   passed = expected.count(line => line.starts_with("PASS"))
   expected.push("{passed} of {scenes.size.with_noun("cue", "cues")} passed.")
 
-  scenarios.run(main.main, autostart: false, () => {
-    write_platform(rig.platform())
+  with_platform(platform_json(rig.platform()), () => {
     write_cues(scenes, rig.rate)
-    result = run_command("rig.json cues.json {option}")
+    result = run_command("platform.json cues.json {option}")
 
     // The columns' padding is tested in report.tests.
     expect result.stdout.lines().map(line => line.words().list().join(" ")) == expected
@@ -222,10 +216,9 @@ test "the table has each leg's readings under that leg's headings" (rig: Rig, sc
     }
   }
 
-  scenarios.run(main.main, autostart: false, () => {
-    write_platform(platform)
+  with_platform(platform_json(platform), () => {
     write_cues(scenes, rig.rate)
-    expect run_command("rig.json cues.json --table {cue_name(chosen)}")
+    expect run_command("platform.json cues.json --table {cue_name(chosen)}")
       == CommandResult { stdout: "{expected}\n" }
   })
 }
@@ -250,17 +243,16 @@ test "the report and the table go by the windows in the sheet" (rig: Rig, plan: 
   var table = List<u8>()
   tick_table.write(platform, outcome.shown, bytes => table.extend(bytes))
 
-  scenarios.run(main.main, autostart: false, () => {
-    write_platform(platform)
+  with_platform(platform_json(platform), () => {
     write_cues(
       [plan.scene],
       rig.rate,
       List.filled_by(cue.layers.size, at => window_fields(plan, at, rig.rate)),
     )
-    result = run_command("rig.json cues.json")
+    result = run_command("platform.json cues.json")
     expect result.stdout.starts_with("{report.describe(platform, cue, outcome)}\n")
     expect result.exit_code == if outcome.passes() { 0 } else { 1 }
-    expect run_command("rig.json cues.json --table {cue.name}").stdout.bytes == table
+    expect run_command("platform.json cues.json --table {cue.name}").stdout.bytes == table
   })
 }
 
@@ -278,17 +270,16 @@ test "a step changes only the suggestions, and makes each a multiple of it" (
   step: Step,
 ) with scenarios {
   set_time_limit(120s)
-  scenarios.run(main.main, autostart: false, () => {
-    write_platform(rig.platform())
+  with_platform(platform_json(rig.platform()), () => {
     write_cues(
       [plan.scene],
       rig.rate,
       List.filled_by(plan.scene.scripts.size, at => window_fields(plan, at, rig.rate)),
     )
 
-    plain = run_command("rig.json cues.json")
-    stepped = run_command("rig.json cues.json --step {step}")
-    expect run_command("rig.json cues.json --step 1") == plain
+    plain = run_command("platform.json cues.json")
+    stepped = run_command("platform.json cues.json --step {step}")
+    expect run_command("platform.json cues.json --step 1") == plain
     expect without_suggestions(stepped) == without_suggestions(plain)
     for line in stepped.stdout.lines() {
       (_, some(ending)) = line.cut_text("turned down to ") else continue
@@ -297,7 +288,7 @@ test "a step changes only the suggestions, and makes each a multiple of it" (
         and percent % step == 0
     }
 
-    table = "rig.json cues.json --table {cue_name(0)}"
+    table = "platform.json cues.json --table {cue_name(0)}"
     expect run_command("{table} --step {step}") == run_command(table)
   })
 }
