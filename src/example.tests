@@ -1,10 +1,22 @@
 // Runs the real main on the example's platform, with cases whose output the owner gave.
+import math { pi }
 import server/scenarios { CommandResult, run_command, write_file }
 import ./machine { with_platform, write_sheet }
 
 const platform_json: [u8] = embed "../example/platform.json"
 const turbulence_csv: [u8] = embed "../example/effects/turbulence.csv"
 const touchdown_csv: [u8] = embed "../example/effects/touchdown.csv"
+
+const bump_csv = "time_s,heave_mm\n0,0\n0.1,20\n0.2,40\n0.3,20\n0.4,0\n"
+const swell_csv = "time_s,heave_mm\n0,0\n0.2,0\n0.4,70\n0.6,70\n0.8,0\n1,0\n1.2,-80\n1.6,0\n"
+
+const table_header = "tick,time_s"
+  + ",leg1_length_mm,leg1_speed_mm_s,leg1_acceleration_mm_s2"
+  + ",leg2_length_mm,leg2_speed_mm_s,leg2_acceleration_mm_s2"
+  + ",leg3_length_mm,leg3_speed_mm_s,leg3_acceleration_mm_s2"
+  + ",leg4_length_mm,leg4_speed_mm_s,leg4_acceleration_mm_s2"
+  + ",leg5_length_mm,leg5_speed_mm_s,leg5_acceleration_mm_s2"
+  + ",leg6_length_mm,leg6_speed_mm_s,leg6_acceleration_mm_s2"
 
 fn with_example(tick_hz: Int, cues: Str, scene: fn()) {
   with_platform(platform_json.replace(`"tick_hz": 50`, "\"tick_hz\": {tick_hz}"), () => {
@@ -57,7 +69,7 @@ test "the table has a first and a last row that are timed to six decimals" with 
     {"name": "Step", "effects": [{"file": "step.csv"}]}
     `
   expected = """
-    tick,time_s,leg1_length_mm,leg1_speed_mm_s,leg1_acceleration_mm_s2,leg2_length_mm,leg2_speed_mm_s,leg2_acceleration_mm_s2,leg3_length_mm,leg3_speed_mm_s,leg3_acceleration_mm_s2,leg4_length_mm,leg4_speed_mm_s,leg4_acceleration_mm_s2,leg5_length_mm,leg5_speed_mm_s,leg5_acceleration_mm_s2,leg6_length_mm,leg6_speed_mm_s,leg6_acceleration_mm_s2
+    {table_header}
     0,0.000000,1783.787,0.000,0.000,1783.789,0.000,0.000,1783.855,0.000,0.000,1783.855,0.000,0.000,1783.789,0.000,0.000,1783.787,0.000,0.000
     1,0.016667,1784.207,25.228,1513.708,1784.209,25.228,1513.706,1784.276,25.227,1513.649,1784.276,25.227,1513.649,1784.209,25.228,1513.706,1784.207,25.228,1513.708
     2,0.033333,1784.207,0.000,-1513.708,1784.209,0.000,-1513.706,1784.276,0.000,-1513.649,1784.276,0.000,-1513.649,1784.209,0.000,-1513.706,1784.207,0.000,-1513.708
@@ -184,7 +196,7 @@ test "at a handover the table has the later effect at its own strength, and any 
     ]}
     `
   expected = """
-    tick,time_s,leg1_length_mm,leg1_speed_mm_s,leg1_acceleration_mm_s2,leg2_length_mm,leg2_speed_mm_s,leg2_acceleration_mm_s2,leg3_length_mm,leg3_speed_mm_s,leg3_acceleration_mm_s2,leg4_length_mm,leg4_speed_mm_s,leg4_acceleration_mm_s2,leg5_length_mm,leg5_speed_mm_s,leg5_acceleration_mm_s2,leg6_length_mm,leg6_speed_mm_s,leg6_acceleration_mm_s2
+    {table_header}
     0,0.000000,1783.787,0.000,0.000,1783.789,0.000,0.000,1783.855,0.000,0.000,1783.855,0.000,0.000,1783.789,0.000,0.000,1783.787,0.000,0.000
     1,0.100000,1792.204,84.172,841.725,1792.206,84.172,841.724,1792.272,84.169,841.692,1792.272,84.169,841.692,1792.206,84.172,841.724,1792.204,84.172,841.725
     2,0.200000,1796.418,42.147,-420.254,1796.421,42.147,-420.253,1796.487,42.145,-420.238,1796.487,42.145,-420.238,1796.421,42.147,-420.253,1796.418,42.147,-420.254
@@ -305,11 +317,8 @@ test "a bump that passes at one start fails at six others" with scenarios {
 
     """
   with_example(10, cues, () => {
-    write_file(
-      "swell.csv",
-      "time_s,heave_mm\n0,0\n0.2,0\n0.4,70\n0.6,70\n0.8,0\n1,0\n1.2,-80\n1.6,0\n",
-    )
-    write_file("bump.csv", "time_s,heave_mm\n0,0\n0.1,20\n0.2,40\n0.3,20\n0.4,0\n")
+    write_file("swell.csv", swell_csv)
+    write_file("bump.csv", bump_csv)
     expect run_command("platform.json cues.json")
       == CommandResult { exit_code: 1, stdout: expected }
   })
@@ -355,11 +364,8 @@ test "a window has whole ticks from its own start, and a tie goes to the earlies
 
     """
   with_example(10, cues, () => {
-    write_file(
-      "swell.csv",
-      "time_s,heave_mm\n0,0\n0.2,0\n0.4,70\n0.6,70\n0.8,0\n1,0\n1.2,-80\n1.6,0\n",
-    )
-    write_file("bump.csv", "time_s,heave_mm\n0,0\n0.1,20\n0.2,40\n0.3,20\n0.4,0\n")
+    write_file("swell.csv", swell_csv)
+    write_file("bump.csv", bump_csv)
     expect run_command("platform.json cues.json") == CommandResult { stdout: expected }
   })
 }
@@ -396,7 +402,7 @@ test "two windows are checked in every combination" with scenarios {
   with_example(10, cues, () => {
     write_file("rise.csv", "time_s,heave_mm\n0,0\n0.1,45\n0.3,0\n")
     write_file("tilt.csv", "time_s,roll_deg\n0,0\n0.1,1.2\n0.2,0\n")
-    write_file("bump.csv", "time_s,heave_mm\n0,0\n0.1,20\n0.2,40\n0.3,20\n0.4,0\n")
+    write_file("bump.csv", bump_csv)
     expect run_command("platform.json cues.json")
       == CommandResult { exit_code: 1, stdout: expected }
   })
@@ -455,7 +461,7 @@ test "the table of a cue with a window is that of its worst timing" with scenari
     ]}
     `
   expected = """
-    tick,time_s,leg1_length_mm,leg1_speed_mm_s,leg1_acceleration_mm_s2,leg2_length_mm,leg2_speed_mm_s,leg2_acceleration_mm_s2,leg3_length_mm,leg3_speed_mm_s,leg3_acceleration_mm_s2,leg4_length_mm,leg4_speed_mm_s,leg4_acceleration_mm_s2,leg5_length_mm,leg5_speed_mm_s,leg5_acceleration_mm_s2,leg6_length_mm,leg6_speed_mm_s,leg6_acceleration_mm_s2
+    {table_header}
     0,0.000000,1783.787,0.000,0.000,1783.789,0.000,0.000,1783.855,0.000,0.000,1783.855,0.000,0.000,1783.789,0.000,0.000,1783.787,0.000,0.000
     1,0.100000,1783.787,0.000,0.000,1783.789,0.000,0.000,1783.855,0.000,0.000,1783.855,0.000,0.000,1783.789,0.000,0.000,1783.787,0.000,0.000
     2,0.200000,1783.787,0.000,0.000,1783.789,0.000,0.000,1783.855,0.000,0.000,1783.855,0.000,0.000,1783.789,0.000,0.000,1783.787,0.000,0.000
@@ -470,7 +476,7 @@ test "the table of a cue with a window is that of its worst timing" with scenari
   with_example(10, cues, () => {
     write_file("up.csv", "time_s,heave_mm\n0,0\n0.2,50\n")
     write_file("down.csv", "time_s,heave_mm\n0,50\n0.2,0\n")
-    write_file("bump.csv", "time_s,heave_mm\n0,0\n0.1,20\n0.2,40\n0.3,20\n0.4,0\n")
+    write_file("bump.csv", bump_csv)
     expect run_command("platform.json cues.json --table 'Over a bump'")
       == CommandResult { stdout: expected }
   })
@@ -485,7 +491,7 @@ test "a cue with just over a million timings is refused" with scenarios {
     ]}
     `
   with_example(50, cues, () => {
-    write_file("bump.csv", "time_s,heave_mm\n0,0\n0.1,20\n0.2,40\n0.3,20\n0.4,0\n")
+    write_file("bump.csv", bump_csv)
     result = run_command("platform.json cues.json")
     expect result.exit_code == 2 and result.stdout == "" and result.stderr.contains("timings")
   })
@@ -605,7 +611,7 @@ test "strengths in the sheet needn't be on the steps" with scenarios {
     """
   with_example(10, cues, () => {
     write_file("high.csv", "time_s,heave_mm\n0,0\n2,420\n4,0\n")
-    write_file("bump.csv", "time_s,heave_mm\n0,0\n0.1,20\n0.2,40\n0.3,20\n0.4,0\n")
+    write_file("bump.csv", bump_csv)
     expect run_command("platform.json cues.json --step 10")
       == CommandResult { exit_code: 1, stdout: expected }
   })
@@ -758,7 +764,7 @@ test "the table is printed as before with a step" with scenarios {
     ]}
     `
   expected = """
-    tick,time_s,leg1_length_mm,leg1_speed_mm_s,leg1_acceleration_mm_s2,leg2_length_mm,leg2_speed_mm_s,leg2_acceleration_mm_s2,leg3_length_mm,leg3_speed_mm_s,leg3_acceleration_mm_s2,leg4_length_mm,leg4_speed_mm_s,leg4_acceleration_mm_s2,leg5_length_mm,leg5_speed_mm_s,leg5_acceleration_mm_s2,leg6_length_mm,leg6_speed_mm_s,leg6_acceleration_mm_s2
+    {table_header}
     0,0.000000,1783.787,0.000,0.000,1783.789,0.000,0.000,1783.855,0.000,0.000,1783.855,0.000,0.000,1783.789,0.000,0.000,1783.787,0.000,0.000
     1,0.100000,1783.787,0.000,0.000,1783.789,0.000,0.000,1783.855,0.000,0.000,1783.855,0.000,0.000,1783.789,0.000,0.000,1783.787,0.000,0.000
     2,0.200000,1783.787,0.000,0.000,1783.789,0.000,0.000,1783.855,0.000,0.000,1783.855,0.000,0.000,1783.789,0.000,0.000,1783.787,0.000,0.000
@@ -781,11 +787,8 @@ test "the table is printed as before with a step" with scenarios {
 
     """
   with_example(10, cues, () => {
-    write_file(
-      "swell.csv",
-      "time_s,heave_mm\n0,0\n0.2,0\n0.4,70\n0.6,70\n0.8,0\n1,0\n1.2,-80\n1.6,0\n",
-    )
-    write_file("bump.csv", "time_s,heave_mm\n0,0\n0.1,20\n0.2,40\n0.3,20\n0.4,0\n")
+    write_file("swell.csv", swell_csv)
+    write_file("bump.csv", bump_csv)
     expect run_command("platform.json cues.json --step 50 --table 'Any start'")
       == CommandResult { stdout: expected }
   })
@@ -793,16 +796,21 @@ test "the table is printed as before with a step" with scenarios {
 
 test "a step of 0 or 51 is refused" with scenarios {
   with_example(10, `{"name": "Bump", "effects": [{"file": "bump.csv"}]}`, () => {
-    write_file("bump.csv", "time_s,heave_mm\n0,0\n0.1,20\n0.2,40\n0.3,20\n0.4,0\n")
+    write_file("bump.csv", bump_csv)
     result = run_command("platform.json cues.json --step {each(0, 51)}")
     expect result.exit_code == 2 and result.stdout == "" and result.stderr.contains("--step")
   })
 }
 
-// Takes a height for each row.
-fn each_millisecond(heights: Str) -> Text {
+// A sine wave that fades in and out over 0.2 s, with a row for each millisecond.
+fn shake_csv(size_mm: F64, hz: F64) -> Text {
   var csv = "time_s,heave_mm\n"
-  for row, height in heights.words().list() { csv.add("{F64(row) / 1000.0},{height}\n") }
+  for row in 0..=200 {
+    time = F64(row) / 1000.0
+    height = size_mm * (2.0 * pi * hz * time).sin() * (pi * time / 0.2).sin().powi(2)
+    csv.add("{time},{height.to_fixed(4)}\n")
+  }
+
   csv
 }
 
@@ -811,43 +819,6 @@ test "a spike or a fast shake between ticks is warned of, and a gentle swell isn
     {"name": "Spike", "effects": [{"file": "spike.csv", "start_s": 0.52}]},
     {"name": "Fast shake", "effects": [{"file": "fast.csv"}]},
     {"name": "Gentle", "effects": [{"file": "slow.csv"}]}
-    `
-  fast = `
-    0.0000 0.0015 0.0114 0.0354 0.0744 0.1231 0.1704 0.2009 0.1972 0.1438 0.0307 -0.1434 -0.3688
-    -0.6237 -0.8758 -1.0851 -1.2088 -1.2075 -1.0513 -0.7264 -0.2394 0.3803 1.0802 1.7890 2.4226
-    2.8929 3.1187 3.0368 2.6117 1.8435 0.7724 -0.5215 -1.9234 -3.2928 -4.4773 -5.3286 -5.7200
-    -5.5624 -4.8177 -3.5081 -1.7184 0.4075 2.6778 4.8693 6.7496 8.1007 8.7439 8.5612 7.5124 5.6439
-    3.0902 0.0648 -3.1569 -6.2630 -8.9350 -10.8807 -11.8654 -11.7395 -10.4581 -8.0905 -4.8188
-    -0.9245 3.2356 7.2626 10.7540 13.3441 14.7427 14.7672 13.3645 10.6214 6.7605 2.1220 -2.8659
-    -7.7276 -11.9862 -15.2104 -17.0595 -17.3187 -15.9241 -12.9724 -8.7150 -3.5363 2.0814 7.6039
-    12.4964 16.2767 18.5631 19.1136 17.8519 14.8767 10.4543 4.9943 -0.9891 -6.9263 -12.2478 -16.4398
-    -19.0949 -19.9521 -18.9233 -16.1022 -11.7557 -6.2982 -0.2511 5.8078 11.3006 15.7058 18.6084
-    19.7401 19.0043 16.4850 12.4365 7.2581 1.4536 -4.4183 -9.7992 -14.1846 -17.1727 -18.5014
-    -18.0717 -15.9552 -12.3836 -7.7237 -2.4396 2.9548 7.9460 12.0711 14.9611 16.3746 16.2181 14.5506
-    11.5745 7.6113 3.0672 -1.6088 -5.9701 -9.6154 -12.2264 -13.5956 -13.6424 -12.4161 -10.0861
-    -6.9209 -3.2571 0.5356 4.0922 7.0879 9.2675 10.4675 10.6271 9.7891 8.0902 5.7423 3.0079 0.1707
-    -2.4930 -4.7415 -6.3895 -7.3225 -7.5036 -6.9722 -5.8342 -4.2470 -2.3997 -0.4919 1.2878 2.7794
-    3.8658 4.4809 4.6121 4.2964 3.6123 2.6675 1.5849 0.4877 -0.5130 -1.3297 -1.9044 -2.2121 -2.2594
-    -2.0802 -1.7281 -1.2679 -0.7670 -0.2867 0.1241 0.4329 0.6249 0.7026 0.6823 0.5898 0.4551 0.3075
-    0.1717 0.0643 -0.0067 -0.0417 -0.0479 -0.0364 -0.0188 -0.0049 -0.0000
-    `
-  slow = `
-    0.0000 0.0000 0.0001 0.0003 0.0006 0.0012 0.0020 0.0032 0.0047 0.0067 0.0092 0.0122 0.0158
-    0.0201 0.0250 0.0306 0.0371 0.0443 0.0524 0.0613 0.0712 0.0821 0.0940 0.1068 0.1208 0.1358
-    0.1519 0.1691 0.1874 0.2069 0.2276 0.2495 0.2725 0.2967 0.3221 0.3487 0.3765 0.4055 0.4356
-    0.4669 0.4993 0.5329 0.5676 0.6033 0.6402 0.6780 0.7169 0.7567 0.7975 0.8391 0.8817 0.9250
-    0.9692 1.0140 1.0595 1.1057 1.1525 1.1997 1.2475 1.2956 1.3441 1.3929 1.4420 1.4912 1.5405
-    1.5899 1.6392 1.6885 1.7376 1.7865 1.8351 1.8834 1.9312 1.9786 2.0254 2.0716 2.1171 2.1619
-    2.2059 2.2490 2.2911 2.3323 2.3723 2.4113 2.4491 2.4857 2.5209 2.5548 2.5874 2.6185 2.6481
-    2.6761 2.7026 2.7275 2.7507 2.7722 2.7919 2.8100 2.8262 2.8406 2.8532 2.8639 2.8727 2.8797
-    2.8847 2.8879 2.8891 2.8884 2.8858 2.8812 2.8747 2.8664 2.8561 2.8440 2.8300 2.8141 2.7965
-    2.7770 2.7558 2.7328 2.7082 2.6818 2.6539 2.6243 2.5932 2.5607 2.5266 2.4912 2.4544 2.4163
-    2.3770 2.3365 2.2948 2.2521 2.2084 2.1638 2.1183 2.0719 2.0249 1.9771 1.9287 1.8798 1.8305
-    1.7807 1.7305 1.6802 1.6296 1.5788 1.5281 1.4773 1.4266 1.3760 1.3257 1.2756 1.2258 1.1765
-    1.1276 1.0792 1.0314 0.9843 0.9378 0.8921 0.8472 0.8031 0.7599 0.7177 0.6765 0.6362 0.5971
-    0.5590 0.5221 0.4863 0.4517 0.4184 0.3863 0.3554 0.3259 0.2976 0.2707 0.2450 0.2207 0.1978
-    0.1761 0.1558 0.1368 0.1192 0.1028 0.0878 0.0740 0.0615 0.0503 0.0402 0.0314 0.0237 0.0172
-    0.0118 0.0074 0.0041 0.0018 0.0004 0.0000
     `
   expected = """
     PASS Spike: 129 ticks
@@ -877,8 +848,8 @@ test "a spike or a fast shake between ticks is warned of, and a gentle swell isn
       "spike.csv",
       "time_s,heave_mm\n0,0\n1,10\n1.01,900\n1.02,10\n1.5,5\n1.51,-900\n1.52,5\n2,0\n",
     )
-    write_file("fast.csv", each_millisecond(fast))
-    write_file("slow.csv", each_millisecond(slow))
+    write_file("fast.csv", shake_csv(size_mm: 20.0, hz: 49.0))
+    write_file("slow.csv", shake_csv(size_mm: 3.0, hz: 2.0))
     expect run_command("platform.json cues.json")
       == CommandResult { exit_code: 1, stdout: expected }
   })
@@ -1059,7 +1030,7 @@ test "the table has a neutral first and last row that are timed to five decimals
     {"name": "Jolt", "effects": [{"file": "five.csv"}]}
     `
   expected = """
-    tick,time_s,leg1_length_mm,leg1_speed_mm_s,leg1_acceleration_mm_s2,leg2_length_mm,leg2_speed_mm_s,leg2_acceleration_mm_s2,leg3_length_mm,leg3_speed_mm_s,leg3_acceleration_mm_s2,leg4_length_mm,leg4_speed_mm_s,leg4_acceleration_mm_s2,leg5_length_mm,leg5_speed_mm_s,leg5_acceleration_mm_s2,leg6_length_mm,leg6_speed_mm_s,leg6_acceleration_mm_s2
+    {table_header}
     0,0.000000,1783.787,0.000,0.000,1783.789,0.000,0.000,1783.855,0.000,0.000,1783.855,0.000,0.000,1783.789,0.000,0.000,1783.787,0.000,0.000
     1,0.016667,1783.787,0.000,0.000,1783.789,0.000,0.000,1783.855,0.000,0.000,1783.855,0.000,0.000,1783.789,0.000,0.000,1783.787,0.000,0.000
     2,0.033333,1783.787,0.000,0.000,1783.789,0.000,0.000,1783.855,0.000,0.000,1783.855,0.000,0.000,1783.789,0.000,0.000,1783.787,0.000,0.000
