@@ -1,6 +1,6 @@
 // Cases in which one effect carries on from another.
 import server/scenarios { CommandResult, run_command, write_file }
-import ./common { table_header, with_example_platform }
+import ./common { table_header, with_example_platform, with_upright_platform }
 
 test "a safe climb passes when it's cut into two files" with scenarios {
   cues = `
@@ -131,6 +131,34 @@ test "only a handover at one strength goes without notes" with scenarios {
     write_file("up.csv", "time_s,heave_mm\n0,0\n0.2,20\n")
     write_file("down.csv", "time_s,heave_mm\n0,20\n0.2,0\n")
     write_file("other.csv", "time_s,heave_mm\n0,10\n0.2,0\n")
+    expect run_command("platform.json cues.json") == CommandResult { stdout: expected }
+  })
+}
+
+test "one effect can hand over to two, and a crowded last row at neutral hides nothing"
+    with scenarios {
+  cues = `
+    {"name": "Crowded", "effects": [{"file": "crowded.csv"}]},
+    {"name": "One to two", "effects": [
+      {"file": "up.csv"},
+      {"file": "down.csv", "start_s": 0.2},
+      {"file": "down.csv", "start_s": 0.2}
+    ]}
+    `
+  expected = """
+    PASS Crowded: 4 ticks
+      Worst leg: 1, at 66.7% of its acceleration limit (1000.000 mm/s^2 at 0.200 s).
+
+    PASS One to two: 9 ticks
+      Worst leg: 1, at 53.3% of its acceleration limit (800.000 mm/s^2 at 0.300 s).
+
+    2 of 2 cues passed.
+
+    """
+  with_upright_platform(cues, () => {
+    write_file("crowded.csv", "time_s,heave_mm\n0,0\n0.1,5\n0.10005,0\n")
+    write_file("up.csv", "time_s,heave_mm\n0,0\n0.2,4\n")
+    write_file("down.csv", "time_s,heave_mm\n0,4\n0.4,0\n")
     expect run_command("platform.json cues.json") == CommandResult { stdout: expected }
   })
 }

@@ -1,6 +1,7 @@
 // Cases with a mistake in a file, in which nothing is checked.
 import server/scenarios { run_command, write_file }
-import ./common { bump_csv, with_example_platform }
+import ../fixtures { upright_platform_json }
+import ./common { bump_csv, with_case, with_example_platform, with_upright_platform }
 
 test "an effect can't move with one that has no window" with scenarios {
   cues = `
@@ -54,5 +55,33 @@ test "an effect that's timed in microseconds is refused, even for a table" with 
     result = run_command("platform.json cues.json --table Microseconds")
     expect result.exit_code == 2 and result.stdout == ""
     expect result.stderr.contains("Microseconds") and result.stderr.contains("ticks")
+  })
+}
+
+test "a misspelled column is refused, and no cue is checked" with scenarios {
+  cues = `
+    {"name": "Fine", "effects": [{"file": "bump.csv"}]},
+    {"name": "Typo", "effects": [{"file": "typo.csv"}]}
+    `
+  with_upright_platform(cues, () => {
+    write_file("bump.csv", "time_s,heave_mm\n0,0\n0.1,5\n0.2,0\n")
+    write_file("typo.csv", "time_s,heav_mm\n0,0\n1,900\n2,0\n")
+    result = run_command("platform.json cues.json")
+    expect result.exit_code == 2 and result.stdout == "" and result.stderr.contains("heav_mm")
+  })
+}
+
+test "a leg that's at its own limit at neutral is refused" with scenarios {
+  platform = upright_platform_json.replace(
+    `[-400, -300, 0]}`,
+    `[-400, -300, 0], "limits": {"max_length_mm": 1000}}`,
+  )
+  cues = `
+    {"name": "Fine", "effects": [{"file": "bump.csv"}]}
+    `
+  with_case(platform, cues, () => {
+    write_file("bump.csv", "time_s,heave_mm\n0,0\n0.1,5\n0.2,0\n")
+    result = run_command("platform.json cues.json")
+    expect result.exit_code == 2 and result.stdout == "" and result.stderr.contains("leg 4")
   })
 }

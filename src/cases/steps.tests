@@ -1,6 +1,6 @@
 // Cases about suggested strengths, and --step.
 import server/scenarios { CommandResult, run_command, write_file }
-import ./common { bump_csv, swell_csv, table_header, with_example_platform }
+import ./common { bump_csv, swell_csv, table_header, with_example_platform, with_upright_platform }
 
 const turbulence_csv: [u8] = embed "../../example/effects/turbulence.csv"
 const touchdown_csv: [u8] = embed "../../example/effects/touchdown.csv"
@@ -292,5 +292,53 @@ test "a step of 0 or 51 is refused" with scenarios {
     write_file("bump.csv", bump_csv)
     result = run_command("platform.json cues.json --step {each(0, 51)}")
     expect result.exit_code == 2 and result.stdout == "" and result.stderr.contains("--step")
+  })
+}
+
+test "an effect that cancels another is suggested only if one of the steps passes" with scenarios {
+  cues = `
+    {"name": "No step cancels", "effects": [{"file": "fall.csv"}, {"file": "rise.csv"}]},
+    {"name": "A step cancels", "effects": [{"file": "deep.csv"}, {"file": "lift.csv"}]}
+    `
+  expected = """
+    FAIL No step cancels: 12 findings in 83 ticks
+      ticks  seconds      leg  fault                     peak  limit        peak at
+      11-69  1.100-6.900    1  too long              1399.000  1100 mm      4.000 s
+      11-69  1.100-6.900    2  too long              1399.000  1100 mm      4.000 s
+      11-69  1.100-6.900    3  too long              1399.000  1100 mm      4.000 s
+      11-69  1.100-6.900    4  too long              1399.000  1100 mm      4.000 s
+      11-69  1.100-6.900    5  too long              1399.000  1100 mm      4.000 s
+      11-69  1.100-6.900    6  too long              1399.000  1100 mm      4.000 s
+      41-41  4.100-4.100    1  accelerates too hard  1995.000  1500 mm/s^2  4.100 s
+      41-41  4.100-4.100    2  accelerates too hard  1995.000  1500 mm/s^2  4.100 s
+      41-41  4.100-4.100    3  accelerates too hard  1995.000  1500 mm/s^2  4.100 s
+      41-41  4.100-4.100    4  accelerates too hard  1995.000  1500 mm/s^2  4.100 s
+      41-41  4.100-4.100    5  accelerates too hard  1995.000  1500 mm/s^2  4.100 s
+      41-41  4.100-4.100    6  accelerates too hard  1995.000  1500 mm/s^2  4.100 s
+      Worst leg: 1, at 399.0% of its outward travel (1399.000 mm at 4.000 s).
+      Passes if the whole cue is turned down to 25%.
+
+    FAIL A step cancels: 6 findings in 83 ticks
+      ticks  seconds      leg  fault         peak  limit    peak at
+      27-53  2.700-5.300    1  too long  1150.000  1100 mm  4.000 s
+      27-53  2.700-5.300    2  too long  1150.000  1100 mm  4.000 s
+      27-53  2.700-5.300    3  too long  1150.000  1100 mm  4.000 s
+      27-53  2.700-5.300    4  too long  1150.000  1100 mm  4.000 s
+      27-53  2.700-5.300    5  too long  1150.000  1100 mm  4.000 s
+      27-53  2.700-5.300    6  too long  1150.000  1100 mm  4.000 s
+      Worst leg: 1, at 150.0% of its outward travel (1150.000 mm at 4.000 s).
+      Passes if the whole cue is turned down to 50%.
+      Passes if only effect 2 (lift.csv) is turned down to 75%.
+
+    0 of 2 cues passed.
+
+    """
+  with_upright_platform(cues, () => {
+    write_file("fall.csv", "time_s,heave_mm\n0,0\n4,-601\n8,0\n")
+    write_file("rise.csv", "time_s,heave_mm\n0,0\n4,1000\n8,0\n")
+    write_file("deep.csv", "time_s,heave_mm\n0,0\n4,-300\n8,0\n")
+    write_file("lift.csv", "time_s,heave_mm\n0,0\n4,450\n8,0\n")
+    expect run_command("platform.json cues.json --step 25")
+      == CommandResult { exit_code: 1, stdout: expected }
   })
 }

@@ -225,3 +225,24 @@ test "only a window's own effect is warned of it, and after its other warning" w
       == CommandResult { exit_code: 1, stdout: expected }
   })
 }
+
+test "an effect that moves only between ticks is warned of its window too" with scenarios {
+  cues = `
+    {"name": "Unseen", "effects": [{"file": "unseen.csv", "start_s": 0.01, "latest_start_s": 1}]}
+    `
+  expected = """
+    PASS Unseen: 3 ticks
+      Timings: 50 checked, 0 failed.
+      Worst timing: effect 1 (unseen.csv) starts at 0.010 s.
+      Warning: effect 1 (unseen.csv) moves only between ticks, so it wasn't checked. Is tick_hz right?
+      Warning: effect 1 (unseen.csv) has a window that begins between ticks, so no start on a tick was checked.
+      No leg moves.
+
+    1 of 1 cue passed.
+
+    """
+  with_example_platform(50, cues, () => {
+    write_file("unseen.csv", "time_s,heave_mm\n0.002,0\n0.004,900\n0.006,0\n")
+    expect run_command("platform.json cues.json") == CommandResult { stdout: expected }
+  })
+}
