@@ -1,8 +1,7 @@
 #!/bin/sh
 # Checks ten minutes of motion at 1,000 ticks a second, with a row for each tick. The motion grows,
 # so that most strengths fail only near the end, which is the slow case for the search.
-set -eu
-example=$(dirname "$0")/../example
+. "$(dirname "$0")/helpers.sh"
 
 sed 's/"tick_hz": 50/"tick_hz": 1000/' "$example/platform.json" > platform.json
 awk 'BEGIN {
@@ -14,15 +13,18 @@ awk 'BEGIN {
   }
 }' > swell.csv
 
-check_at() {
+at_strength() {
+  begin_case "at $1%"
   echo '{"cues": [{"name": "Swell", "strength_percent": '"$1"', "effects": [{"file": "swell.csv"}]}]}' > cues.json
-  code=0
-  "$PROGRAM" platform.json cues.json > out || code=$?
-  [ "$code" = "$2" ] || { echo "at $1%, expected exit code $2, but got $code"; exit 1; }
 }
 
-check_at 100 1
+at_strength 100
+expect_exit 1 "$PROGRAM" platform.json cues.json
 suggested=$(sed -n 's/.*the whole cue is turned down to \([0-9]*\)%.*/\1/p' out)
-check_at "$suggested" 0
-grep -qx 'PASS Swell: 600003 ticks' out
-check_at $((suggested + 1)) 1
+
+at_strength "$suggested"
+expect_exit 0 "$PROGRAM" platform.json cues.json
+grep -qx 'PASS Swell: 600003 ticks' out || fail "expected a pass of 600003 ticks"
+
+at_strength $((suggested + 1))
+expect_exit 1 "$PROGRAM" platform.json cues.json

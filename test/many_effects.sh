@@ -2,8 +2,7 @@
 # Checks that a window takes about as long among many short effects as it does with the same movement
 # in one file, and gets the same report. The times are CPU times, and are only compared with each
 # other, so a slow or busy machine doesn't matter.
-set -eu
-example=$(dirname "$0")/../example
+. "$(dirname "$0")/helpers.sh"
 cp "$example/platform.json" "$example"/effects/*.csv .
 
 # Prints a sheet's entries for the file $1, played $2 times, $3 seconds apart.
@@ -23,25 +22,18 @@ joined_bumps() {
 
 # Takes a name for the case, its exit code, the entries that both sheets begin with, and any step. One
 # sheet goes on with joined.csv, and the other with the entries in the file `pieces`.
-failures=0
 expect_alike() {
-  name=$1 expected_code=$2 step=${4:-1}
+  begin_case "$1"
+  verdict=$2 step=${4:-1}
   start='{"cues": [{"name": "Runway", "effects": ['$3
   echo "$start"', {"file": "joined.csv"}]}]}' > joined.json
   { echo "$start"; cat pieces; echo ']}]}'; } > apart.json
 
-  ("$PROGRAM" platform.json joined.json --step "$step" > joined.out || true; times) > cpu
-  seconds=$(awk -F '[ms ]' 'NR == 2 { print int((($1 + $4) * 60 + $2 + $5) * 3) + 1 }' cpu)
-  code=0
-  (ulimit -t "$seconds"; exec "$PROGRAM" platform.json apart.json --step "$step") > apart.out \
-    || code=$?
-  if [ "$code" != "$expected_code" ]; then
-    echo "$name: expected exit code $expected_code within $seconds s, but got $code"
-    failures=$((failures + 1))
-  elif ! diff joined.out apart.out; then
-    echo "$name: the reports differ"
-    failures=$((failures + 1))
-  fi
+  expect_exit "$verdict" "$PROGRAM" platform.json joined.json --step "$step"
+  mv out joined.out
+  seconds=$(cpu_seconds_times 3)
+  expect_exit "$verdict" within "$seconds" "$PROGRAM" platform.json apart.json --step "$step"
+  diff joined.out out || fail "the reports differ"
 }
 
 printf 'time_s,heave_mm\n0,0\n0.1,1\n0.2,0\n' > bump.csv
@@ -74,5 +66,3 @@ joined_bumps 20000 > joined.csv
 repeated bump.csv 20000 0.2 > pieces
 expect_alike "a jolt among 20,000 bumps" 1 \
   '{"file": "touchdown.csv", "latest_start_s": 100}, {"file": "jolt.csv", "start_s": 500}' 50
-
-[ "$failures" = 0 ]

@@ -2,8 +2,7 @@
 # Checks that a cue takes about as long as a quiet one of the same length, whatever is in it. Each
 # cue here lasts five minutes at 1,000 ticks a second. The times are CPU times, and are only compared
 # with each other, so a slow or busy machine doesn't matter.
-set -eu
-example=$(dirname "$0")/../example
+. "$(dirname "$0")/helpers.sh"
 sed 's/"tick_hz": 50/"tick_hz": 1000/' "$example/platform.json" > platform.json
 
 # Prints a smooth rise and fall of $1 mm that takes $2 seconds.
@@ -23,45 +22,21 @@ write_sheet() {
     END { print "]}]}" }' > cues.json
 }
 
-# Prints the CPU time of a run with these options, times $1, in whole seconds rounded up.
-allow() {
-  factor=$1
-  shift
-  ("$PROGRAM" platform.json cues.json "$@" > /dev/null; times) > cpu
-  awk -F '[ms ]' -v factor="$factor" \
-    'NR == 2 { print int((($1 + $4) * 60 + $2 + $5) * factor) + 1 }' cpu
-}
-
 printf 'time_s,heave_mm\n0,0\n150,20\n300,0\n' > quiet.csv
 echo quiet.csv 0 | write_sheet
-check_seconds=$(allow 15)
-table_seconds=$(allow 3 --table Long)
-
-# Takes a name for the case, the CPU seconds that it may use, its exit code and any options. A run
-# that goes over is killed, and the other cases are still tried.
-failures=0
-expect_within() {
-  name=$1 seconds=$2 expected_code=$3
-  shift 3
-  code=0
-  (ulimit -t "$seconds"; exec "$PROGRAM" platform.json cues.json "$@") > out || code=$?
-  if [ "$code" != "$expected_code" ]; then
-    echo "$name: expected exit code $expected_code within $seconds s, but got $code"
-    failures=$((failures + 1))
-  fi
-}
-
-expect_line() {
-  grep -qF -- "$1" out || { echo "$name: expected '$1'"; failures=$((failures + 1)); }
-}
+expect_exit 0 "$PROGRAM" platform.json cues.json
+check_seconds=$(cpu_seconds_times 15)
+expect_exit 0 "$PROGRAM" platform.json cues.json --table Long
+table_seconds=$(cpu_seconds_times 3)
 
 hump 1 0.25 > bump.csv
 hump 400 2 > heave.csv
 
 { awk 'BEGIN { for (n = 0; n < 1000; n++) print "bump.csv", n * 0.298 }'; echo heave.csv 298; } \
   | write_sheet
-expect_within "a thousand bumps and then a heave" "$check_seconds" 1
-expect_line 'Passes if only effect 1001 (heave.csv) is turned down to 77%.'
+begin_case "a thousand bumps and then a heave"
+expect_exit 1 within "$check_seconds" "$PROGRAM" platform.json cues.json
+expect_text out 'Passes if only effect 1001 (heave.csv) is turned down to 77%.'
 
 # Neither the number of effects nor their order in the sheet matters, with or without a long one
 # under them, and whether the cue passes, can be mended by one effect, or fails in two places.
@@ -74,11 +49,13 @@ for order in 1 1999 777; do
       for start in $faults; do echo heave.csv "$start"; done
     } | write_sheet
     if [ -z "$faults" ]; then verdict=0; else verdict=1; fi
-    expect_within "2,000 bumps in steps of $order, heaves at '$faults'" "$check_seconds" "$verdict"
+    begin_case "2,000 bumps in steps of $order, heaves at '$faults'"
+    expect_exit "$verdict" within "$check_seconds" "$PROGRAM" platform.json cues.json
   done
 done
 
-expect_within "the table of 2,000 bumps" "$table_seconds" 0 --table Long
+begin_case "the table of 2,000 bumps"
+expect_exit 0 within "$table_seconds" "$PROGRAM" platform.json cues.json --table Long
 
 # Nor does it matter how many effects hand over to each other, in any order.
 printf 'time_s,heave_mm\n0,0\n50,20\n' > up.csv
@@ -88,8 +65,9 @@ printf 'time_s,heave_mm\n0,20\n50,0\n' > down.csv
   printf 'down.csv 250\nup.csv 0\n'
   awk 'BEGIN { for (n = 0; n < 20000; n++) print "hold.csv", 50 + n * 777 % 20000 * 0.01 }'
 } | write_sheet
-expect_within "20,000 handovers" "$check_seconds" 0
-if grep -q Note: out; then echo "$name: expected no notes"; failures=$((failures + 1)); fi
+begin_case "20,000 handovers"
+expect_exit 0 within "$check_seconds" "$PROGRAM" platform.json cues.json
+if grep -q Note: out; then fail "expected no notes"; fi
 
 # Prints a long, slow effect, which swells to $1 mm at 240 s and has sunk to $2 mm by 260 s.
 swell() {
@@ -102,8 +80,9 @@ swell() {
 swell 315 6 > swell.csv
 hump 306.5 20 > rise.csv
 printf 'swell.csv 0\nrise.csv 270\n' | write_sheet
-expect_within "a swell that fails again under a later rise" "$check_seconds" 1
-expect_line 'Passes if only effect 1 (swell.csv) is turned down to 31%.'
+begin_case "a swell that fails again under a later rise"
+expect_exit 1 within "$check_seconds" "$PROGRAM" platform.json cues.json
+expect_text out 'Passes if only effect 1 (swell.csv) is turned down to 31%.'
 
 # Nor does it matter how many strengths have to be tried: up or down, with the swell in one effect
 # or shared by two, and under one rise or under several that each need it a little lower.
@@ -120,10 +99,9 @@ for heights in '315 6 307 307.5 308' '-359 -6 -350.5 -351 -351.5'; do
         start=262
         for rise in $rises; do echo "rise$rise.csv" $start; start=$((start + 12)); done
       } | write_sheet
-      expect_within "a swell of $1 mm in $parts, under rises $rises" "$check_seconds" 1
-      expect_line 'Passes if the whole cue'
+      begin_case "a swell of $1 mm in $parts, under rises $rises"
+      expect_exit 1 within "$check_seconds" "$PROGRAM" platform.json cues.json
+      expect_text out 'Passes if the whole cue'
     done
   done
 done
-
-[ "$failures" = 0 ]
