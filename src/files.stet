@@ -1,4 +1,5 @@
-// Loads the platform, the cue sheet and the effects that it names. No other module reads a file.
+// Loads the platform, the cue sheet and the effects that it names, and names the file in any
+// mistake. Other modules say what the files mean, but none of them reads one.
 import io
 import settings
 import system { Setting }
@@ -6,10 +7,9 @@ import ./cue { Cue }
 import ./effect { Effect }
 import ./handover
 import ./input { Mistake, Positive }
-import ./layer { Layer }
 import ./platform { Platform }
 import ./platform_file
-import ./sheet { CueEntry, Sheet }
+import ./sheet { Sheet, is_as_listed }
 import ./timings
 
 // The message names the file.
@@ -40,26 +40,6 @@ fn path_beside(file: Setting, name: Str) -> Path? {
   Path.read(file.parent_folder().join_path(try Setting.read(name)))
 }
 
-spec fn is_as_listed(cue: Cue, entry: CueEntry) -> Bool {
-  cue.name == entry.name
-    and cue.strength == entry.strength_percent
-    and cue.layers.size == entry.effects.size
-    and every at, listed in entry.effects {
-      cue.layers[at].name == listed.file
-        and identical(cue.layers[at].start, listed.start_s)
-        and cue.layers[at].strength == listed.strength_percent
-        and if cue.layers[at].window is some(window) {
-          window < cue.windows.size
-            and cue.windows[window].layer == (listed.moves_with else at + 1) - 1
-        } else {
-          listed.latest_start_s is none and listed.moves_with is none
-        }
-    }
-}
-
-// This limit comes from the spec.
-const max_ticks = 100_000_000
-
 // Reads each effect once, however many cues play it.
 pub fn LocatedSheet.load_cues(self, tick_hz: Positive) -> List<Cue> {
   // No cue or effect of the sheet is left out, and each keeps its start, its strength and the
@@ -86,31 +66,7 @@ pub fn LocatedSheet.load_cues(self, tick_hz: Positive) -> List<Cue> {
   for name, path in @paths { effects[name] = Frozen.of(load_effect(path, tick_hz)) }
 
   @sheet.cues.map(entry => {
-    windows = entry.windows(tick_hz) catch e { fail BadInput { message: "{@name}: {e.message}" } }
-    layers = List.filled_by(entry.effects.size, at => {
-      each = entry.effects[at]
-      Layer {
-        name: each.file,
-        effect: effects.get(each.file) else panic("there's a path for each effect"),
-        start: each.start_s,
-        strength: each.strength_percent,
-        window: entry.window_of(at, windows),
-      }
-    })
-
-    cue = Cue {
-      name: entry.name,
-      strength: entry.strength_percent,
-      layers: handover.mark(layers, tick_hz),
-      windows,
-    }
-
-    if timings.most_ticks(cue, tick_hz) > max_ticks {
-      problem = "has more than {max_ticks.with_commas()} ticks"
-      fail BadInput { message: "{@name}: the cue \"{cue.name}\" {problem}" }
-    }
-
-    cue
+    entry.to_cue(effects, tick_hz) catch e { fail BadInput { message: "{@name}: {e.message}" } }
   })
 }
 

@@ -1,10 +1,18 @@
-// Reads the cue sheet, which is the JSON file that says which effects play together.
+// Reads the cue sheet, which is the JSON file that says which effects play together, and builds its
+// cues.
 import json { Json }
-import ./cue { Window }
+import ./cue { Cue, Window }
+import ./effect { Effect }
+import ./handover
 import ./input { Mistake, Positive, Seconds }
-import ./layer { Percent }
+import ./layer { Layer, Percent }
 import ./ticks { tick_tolerance }
 import ./timings
+
+// The owner set these limits on a cue, and README.md gives them. Without them, a mistaken time
+// could keep a check running for days.
+const max_timings = 1_000_000
+const max_ticks = 100_000_000
 
 pub data Sheet is Json { cues: CueEntries }
 pub data CueEntry is Json { name: Name, effects: EffectEntries, strength_percent: Percent = 100 }
@@ -55,11 +63,63 @@ fn window_mistake(entry: EffectEntry, effects: [EffectEntry]) -> (Text, Text)? {
   ("moves_with", "must be the number, from 1, of an effect in this cue that has a window")
 }
 
-// This limit comes from the spec.
-const max_timings = 1_000_000
+pub spec fn is_as_listed(cue: Cue, entry: CueEntry) -> Bool {
+  cue.name == entry.name
+    and cue.strength == entry.strength_percent
+    and cue.layers.size == entry.effects.size
+    and every at, listed in entry.effects {
+      cue.layers[at].name == listed.file
+        and identical(cue.layers[at].start, listed.start_s)
+        and cue.layers[at].strength == listed.strength_percent
+        and if cue.layers[at].window is some(window) {
+          window < cue.windows.size
+            and cue.windows[window].layer == (listed.moves_with else at + 1) - 1
+        } else {
+          listed.latest_start_s is none and listed.moves_with is none
+        }
+    }
+}
+
+// Takes the effect in each file that the sheet names.
+pub fn CueEntry.to_cue(self, effects: Map<Text, Frozen<Effect>>, tick_hz: Positive) -> Cue {
+  claim if succeeds {
+    is_as_listed(result, self) and handover.are_marked(result.layers, tick_hz)
+  }
+
+  claim if succeeds {
+    every timing in 0..timings.count_spec(result.windows) {
+      timings.timed_spec(result, timing, tick_hz).tick_count(tick_hz) <= max_ticks
+    }
+  }
+
+  windows = @windows(tick_hz)
+  layers = List.filled_by(@effects.size, at => {
+    entry = @effects[at]
+    Layer {
+      name: entry.file,
+      effect: effects.get(entry.file) else panic("each effect has been loaded"),
+      start: entry.start_s,
+      strength: entry.strength_percent,
+      window: @window_of(at, windows),
+    }
+  })
+
+  cue = Cue {
+    name: @name,
+    strength: @strength_percent,
+    layers: handover.mark(layers, tick_hz),
+    windows,
+  }
+
+  if timings.most_ticks(cue, tick_hz) > max_ticks {
+    fail Mistake { message: "the cue \"{@name}\" has more than {max_ticks.with_commas()} ticks" }
+  }
+
+  cue
+}
 
 // Returns the cue's windows, in the sheet's order.
-pub fn CueEntry.windows(self, tick_hz: Positive) -> List<Window> {
+fn CueEntry.windows(self, tick_hz: Positive) -> List<Window> {
   var windows = List<Window>(), timing_count = 1
   for at, entry in @effects {
     latest = entry.latest_start_s else continue
@@ -93,7 +153,7 @@ fn CueEntry.check_last_starts(self, windows: [Window], tick_hz: Positive) {
 }
 
 // Returns which of the cue's windows delays an effect.
-pub fn CueEntry.window_of(self, at: Size, windows: [Window]) -> Size? {
+fn CueEntry.window_of(self, at: Size, windows: [Window]) -> Size? {
   entry = @effects[at]
   if entry.latest_start_s is none and entry.moves_with is none { return none }
   owner = if entry.moves_with is some(number) { number - 1 } else { at }
