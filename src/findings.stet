@@ -1,6 +1,6 @@
 // Finds the spans of ticks in which a leg breaks a limit.
 import ./cue { Cue }
-import ./limit { Limit }
+import ./limit { Limit, limit_count }
 import ./motion { Reading }
 import ./platform { LegIndex, Limits, Platform, leg_count }
 import ./player { Player }
@@ -77,10 +77,10 @@ fn Watch.observe(edit self, reading: Reading, limits: Limits) {
   })
 }
 
-// There's a watch for each of the four limits of each leg, in that order.
+// There's a watch for each limit of each leg, in that order.
 spec fn has_each_watch_once(watches: [Watch]) -> Bool {
-  watches.size == leg_count * 4
-    and every at, watch in watches { at == watch.leg * 4 + Int(watch.limit) }
+  watches.size == leg_count * limit_count
+    and every at, watch in watches { at == watch.leg * limit_count + Int(watch.limit) }
 }
 
 fn watch_cue(platform: Platform, cue: Cue) -> List<Watch> {
@@ -143,7 +143,7 @@ fn gather(watches: [Watch]) -> List<Finding> {
   var all = List<Finding>()
   for at, watch in watches {
     // What's gathered so far is about other legs or limits than this watch's.
-    invariant every each in all { each.leg * 4 + Int(each.limit) < at }
+    invariant every each in all { each.leg * limit_count + Int(each.limit) < at }
 
     all.extend(watch.findings)
   }
@@ -173,7 +173,8 @@ pub fn find(platform: Platform, cue: Cue) -> List<Finding> {
   watches = watch_cue(platform, cue)
   prove every leg: LegIndex {
     every limit: Limit {
-      watches[leg * 4 + Int(limit)].leg == leg and watches[leg * 4 + Int(limit)].limit == limit
+      watches[leg * limit_count + Int(limit)].leg == leg
+        and watches[leg * limit_count + Int(limit)].limit == limit
     }
   }
 

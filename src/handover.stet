@@ -119,11 +119,15 @@ pub proof fn same_handovers(before: [Layer], after: [Layer], tick_hz: Positive) 
   }
 }
 
+// The two proofs below depend on how times round, and a float gets coarser as it grows. At this
+// tick it's still far finer than `tick_tolerance`, and a sheet's cues have to end long before.
+const max_proved_tick = 1e12
+
 // An effect adds nothing at a tick where one that it hands over to would play, and at any other
 // tick it adds all that it would alone.
 pub proof fn counts_once(layers: [Layer], at: Int, tick: Int, tick_hz: Positive) {
   require are_marked(layers, tick_hz), 0 <= at < layers.size
-  require Int.min_value() <= tick <= Int.max_value(), layers[at].ends(tick_hz) <= 1e12
+  require Int.min_value() <= tick <= Int.max_value(), layers[at].ends(tick_hz) <= max_proved_tick
 
   spec layer = layers[at]
   spec alone = Layer { ..layer, gives_way: false }
@@ -147,7 +151,7 @@ pub proof fn counts_once(layers: [Layer], at: Int, tick: Int, tick_hz: Positive)
 // Two effects that meet share one tick, or have the ticks to either side, with none left out.
 pub proof fn ticks_meet(earlier: Layer, later: Layer, tick_hz: Positive) {
   require is_same_moment(earlier.ends(tick_hz), later.begins(tick_hz))
-  require earlier.ends(tick_hz) <= 1e12
+  require earlier.ends(tick_hz) <= max_proved_tick
 
   claim earlier.last_tick(tick_hz) <= later.first_tick(tick_hz)
   claim later.first_tick(tick_hz) <= earlier.last_tick(tick_hz) + 1

@@ -9,6 +9,8 @@ pub table Limit | fault: Str             | allowance: Str       | unit: Str {
   acceleration  | "accelerates too hard" | "acceleration limit" | "mm/s^2"
 }
 
+pub const limit_count = Limit.all.size
+
 pub fn Limit.bound(self, limits: Limits) -> F64 {
   match self {
     :min_length => limits.min_length

@@ -7,6 +7,9 @@ import ./layer { Layer }
 import ./sums { is_rising }
 import ./timings { delayed_spec }
 
+// The index lists layers by blocks of this many ticks. With smaller blocks, a long effect would be
+// listed more often. With larger ones, a timing would sift through more effects that aren't near
+// it. Only the speed depends on the size.
 const block_ticks = 64
 
 // This has the positions of a cue's layers. Each that stays put is listed under every block of

@@ -19,7 +19,7 @@ pub fn describe(platform: Platform, cue: Cue, verdict: Verdict) -> Text {
   ticks = "{shown.tick_count(platform.tick_hz)} ticks"
   timing = indented(timing_lines(cue, verdict))
   worst = "  {describe_worst(platform, verdict.worst)}\n"
-  remarks = indented(jump_notes(platform, shown) + unseen_warnings(platform, cue, shown))
+  remarks = indented(jump_notes(platform, shown) + between_tick_warnings(platform, cue, shown))
   if verdict.passes() { return "PASS {name}: {ticks}\n{timing}{remarks}{worst}" }
 
   var text = "FAIL {name}: {verdict.findings.size.with_noun("finding", "findings")} in {ticks}\n"
@@ -109,7 +109,7 @@ fn jump_notes(platform: Platform, cue: Cue) -> List<Text> {
 }
 
 // An effect's rows are looked at in the timing that's shown, and its window as the sheet gives it.
-fn unseen_warnings(platform: Platform, cue: Cue, shown: Cue) -> List<Text> {
+fn between_tick_warnings(platform: Platform, cue: Cue, shown: Cue) -> List<Text> {
   var warnings = List<Text>()
   for at, layer in shown.layers {
     var problems = List<Text>()

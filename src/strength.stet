@@ -161,6 +161,9 @@ pub fn suggest(
     if cue.layers.size == 1 { return suggestions }
   }
 
+  // An effect that's silent at a failing tick can't mend the cue, so its strengths needn't be
+  // tried. The worst tick nearly always fails, but a leg that's barely past a limit can tie with an
+  // earlier one that's exactly at its own. Then no effect is ruled out.
   worst_case = timed(cue, worst_timing, platform.tick_hz)
   worst_tick_fails = 0 <= worst_tick < worst_case.tick_count(platform.tick_hz)
     and not tick_passes(platform, worst_case, worst_tick)
