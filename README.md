@@ -1,13 +1,78 @@
 # Motion Platform Cue Checker
 
-`cuecheck` turns a simulator's scripted cabin movements into six leg lengths, and finds where a leg
-would run out of travel, move too fast or accelerate too hard. For each cue, which is a group of
-effects that play together, it reports the failing spans, the worst leg and a strength that passes.
+A flight simulator's cabin rides on six telescoping legs. `cuecheck` turns the cabin's scripted movements
+into the lengths of those legs, and finds where a leg would run out of travel, move too fast or
+accelerate too hard.
+
+One scripted movement, such as turbulence, is an *effect*, and a *cue* is a group of effects that play
+together. The program checks each cue at every *tick*, which is each moment when the simulator sets its
+legs. It reports the spans that fail, the worst leg and a lower strength at which the cue passes.
+
+## The files
+
+You write three kinds of file, and [example/](example) has each of them. Units are millimeters, degrees
+and seconds. Use any right-handed axes, and the same ones throughout. With x forward, y left and z up, as
+in the example, a positive pitch puts the nose down. The cabin's resting position is called *neutral*.
+
+**The platform** says where the legs are and what they can do. It's JSON, as in
+[example/platform.json](example/platform.json).
+
+| Field | Meaning |
+|-|-|
+| `tick_hz` | The simulator's ticks in a second |
+| `pivot_mm` | The point that the cabin tilts about, at neutral, as `[x, y, z]` from the floor's origin |
+| `limits` | `min_length_mm`, `max_length_mm`, `max_speed_mm_s` and `max_acceleration_mm_s2`. A length is from joint to joint |
+| `legs` | Six legs, each with `base_mm`, from the floor's origin, and `cabin_mm`, from the pivot. A leg's own `limits` can replace any of the four |
+
+**An effect** is a list of timed *poses*, which are the cabin's positions and tilts. It's CSV, with a
+`time_s` column and any of `surge_mm`, `sway_mm`, `heave_mm` (along x, y and z), `roll_deg`, `pitch_deg`
+and `yaw_deg` (about them). Each is an offset from neutral. This one is the example's steep climb:
+
+    time_s,surge_mm,pitch_deg
+    0,0,0
+    8,100,-18
+    12,100,-18
+    20,0,0
+
+The cabin moves in a straight line between rows, and an effect adds nothing outside them.
+
+Give poses enough decimals, since rounding makes small corners that count as acceleration. At 1,000 Hz,
+a gentle swell with a row for each tick can fail from rounding alone at three decimals, and pass at six.
+
+**The cue sheet** says which effects play together. It's JSON, as in
+[example/cues.json](example/cues.json), and lists `cues`, each with a `name` and its `effects`. This is
+one of the example's cues:
+
+    {
+      "name": "Rough landing",
+      "effects": [
+        {"file": "effects/turbulence.csv"},
+        {"file": "effects/touchdown.csv", "start_s": 1.9}
+      ]
+    }
+
+An effect's `file` is named from the sheet's folder, and its `start_s` is 0 if you leave it out. A cue and
+an effect may each have a `strength_percent`, which is a whole number from 1 to 100, and is 100 if you
+leave it out. An effect may also have a `latest_start_s` or a `moves_with`, which are explained
+[below](#an-effect-that-can-start-at-any-moment).
+
+## Checking the cues
+
+In this folder, build the program, and then give it a platform and a cue sheet:
 
     stet build -o tmp/cuecheck
     tmp/cuecheck example/platform.json example/cues.json
 
-Turbulence and touchdown each pass alone, but the report ends with the two together:
+The report shows that turbulence and touchdown each pass alone, but fail together:
+
+    PASS Turbulence: 203 ticks
+      Worst leg: 2, at 57.3% of its speed limit (286.433 mm/s at 1.480 s).
+
+    PASS Touchdown: 63 ticks
+      Worst leg: 1, at 72.0% of its speed limit (359.994 mm/s at 0.300 s).
+
+    PASS Steep climb: 1003 ticks
+      Worst leg: 3, at 96.9% of its inward travel (1508.938 mm at 8.000 s).
 
     FAIL Rough landing: 4 findings in 203 ticks
       ticks    seconds      leg  fault        peak  limit     peak at
@@ -22,23 +87,17 @@ Turbulence and touchdown each pass alone, but the report ends with the two toget
 
     3 of 4 cues passed.
 
+Each row of the table is a *finding*, which is a span of ticks in which one leg breaks one limit. The
+worst leg is the one that uses the largest share of any of its limits.
+
 To take a suggestion, write it as that cue's or that effect's `strength_percent`. Any one is enough.
 Check again if you choose a lower one, which can fail where effects cancel each other.
 
-Only ticks are checked, so the report warns of an effect that moves only between them. It warns of any
-other effect that has a row more than 1 mm or 0.1 degree beyond its poses at the ticks around it:
+A report may also have [notes and warnings](#notes-and-warnings), which change no verdict, suggestion or
+exit code.
 
-      Warning: effect 1 (a.csv) goes further between ticks than was checked, first at 1.010 s.
-
-That means that some axis is above both poses or below both, with the difference rounded to 0.001. The
-poses are the effect's own, at full strength, and its first or last row stands in for a tick outside its
-rows. There's no warning for less than that, or for a sudden move that stays between the two poses. A
-warning changes no verdict, suggestion or exit code.
-
-Whether a cue passes or fails, the report notes each effect that begins or ends away from neutral,
-which may mean that its file was cut short. A note changes neither the verdict nor the exit code.
-
-To get every leg's length, speed and acceleration at every tick as CSV, without checking them:
+Add `--table` with a cue's name to get every leg's length, speed and acceleration at every tick as CSV,
+without checking them:
 
     tmp/cuecheck example/platform.json example/cues.json --table "Rough landing"
 
@@ -53,7 +112,7 @@ If the simulator's controls only set a strength in steps, add `--step N`, with a
 
     tmp/cuecheck example/platform.json example/cues.json --step 5
 
-gives the rough landing these:
+The rough landing then gets these suggestions:
 
       Passes if the whole cue is turned down to 90%.
       Passes if only effect 1 (effects/turbulence.csv) is turned down to 75%.
@@ -79,7 +138,7 @@ judged as if its starts were written in the sheet, and the cue passes only if th
 
     tmp/cuecheck example/platform.json example/windows.json
 
-prints:
+The touchdown fails at 72 of its 201 starts:
 
     FAIL Any landing: 2 findings in 203 ticks
       Timings: 201 checked, 72 failed.
@@ -100,11 +159,6 @@ prints:
 The ticks, findings, notes, warnings and worst leg are those of the worst timing, which `--table`
 prints too. A start can fail if some timing with that start does, and a suggestion mends every timing.
 
-If `start_s` is more than a thousandth of a tick from any tick, then so is every start that's tried.
-That softens the effect's corners, and it may fail on a tick though every timing passes. So you get:
-
-      Warning: effect 1 (a.csv) has a window that begins between ticks, so no start on a tick was checked.
-
 A start is printed with three decimals, like every other time in a report, so one that's copied into the
 sheet may be a little off its tick. `--table` plays the worst timing exactly.
 
@@ -112,51 +166,13 @@ To keep together a movement that's in several files, give one of them the window
 `moves_with`, which is that effect's number in the cue, from 1. Each is then delayed from its own
 `start_s` by as many ticks as that one is.
 
-A cue may have up to a million timings. The time taken grows with their number and with the length of
-the effects that move, so it's quicker to put a window on a short effect than on a long one. It hardly
-matters whether the effects that stay put are in one file or thousands. The touchdown, free to start
-anywhere in five minutes of turbulence, takes a few seconds. A million timings can take minutes.
+The time taken grows with the number of timings and with the length of the effects that move, so it's
+quicker to put a window on a short effect than on a long one. It hardly matters whether the effects that
+stay put are in one file or thousands. At 50 Hz, the touchdown takes a few seconds if it's free to start
+anywhere in five minutes of turbulence. A higher rate has both more timings and more ticks in each, so at
+1,000 Hz even a short window can take minutes. So can a million timings at any rate.
 
-## The files
-
-Units are millimeters, degrees and seconds. Use any right-handed axes, and the same ones throughout.
-With x forward, y left and z up, as in example/, a positive pitch puts the nose down.
-
-**The platform** is JSON, as in [example/platform.json](example/platform.json).
-
-| Field | Meaning |
-|-|-|
-| `tick_hz` | The simulator's ticks in a second |
-| `pivot_mm` | The point that the cabin tilts about, at neutral, as `[x, y, z]` from the floor's origin |
-| `limits` | `min_length_mm`, `max_length_mm`, `max_speed_mm_s` and `max_acceleration_mm_s2`. A length is from joint to joint |
-| `legs` | Six legs, each with `base_mm`, from the floor's origin, and `cabin_mm`, from the pivot. A leg's own `limits` can replace any of the four |
-
-**The cue sheet** is JSON, as in [example/cues.json](example/cues.json). It lists `cues`, each with
-a `name` and its `effects`. An effect has a `file`, named from the sheet's folder, and may have a
-`start_s`, and either a `latest_start_s` or a `moves_with`. A cue and an effect may each have a
-`strength_percent`, a whole number from 1 to 100.
-
-A cue may have up to 100,000,000 ticks, counted as the report counts them. If any timing of any cue has
-more, the sheet is refused and nothing is checked, even with `--table`.
-
-**An effect** is CSV, with a `time_s` column and any of `surge_mm`, `sway_mm`, `heave_mm` (along x, y
-and z), `roll_deg`, `pitch_deg` and `yaw_deg` (about them). Each is an offset from neutral.
-
-    time_s,surge_mm,pitch_deg
-    0,0,0
-    8,100,-18
-    12,100,-18
-    20,0,0
-
-The cabin moves in a straight line between rows, and an effect adds nothing outside them.
-
-An effect's first or last row counts as on a tick if it's within a thousandth of a tick of it. For
-that, a time needs five decimals at up to 200 Hz, six at up to 2,000 Hz, and one more for each
-further factor of ten. If `start_s` is rounded too, give both one more decimal. Such a row gives the
-effect's pose at that tick, even at neutral.
-
-A first or last row that's within two thousandths of a tick of the row next to it could hide that row.
-If it's away from neutral, the effect is refused. If it's at neutral, it isn't moved onto a tick.
+## One movement in several files
 
 An effect *hands over* to one in its cue that begins later, if its last row and the other's first are
 at the same moment and hold the same pose, away from neutral. The same moment is within a thousandth
@@ -164,7 +180,46 @@ of a tick, `start_s` included, and poses are compared as written, to 0.001. At a
 play, only the later one does, at its own strength. The two rows get no note about a jump, unless the
 effects' own strengths differ. Effects that overlap, or that meet in different poses, are added.
 
-[NOTES.md](NOTES.md) has the other rules, and what the spec leaves open.
+## Notes and warnings
+
+Whether a cue passes or fails, the report has a note for each effect that begins or ends away from
+neutral. The cabin jumps there, which may mean that the effect's file was cut short.
+
+Only ticks are checked, so there are three warnings about what falls between them. The first is for an
+effect that moves, but is at neutral at every tick:
+
+      Warning: effect 1 (a.csv) moves only between ticks, so it wasn't checked. Is tick_hz right?
+
+The second is for any other effect that has a row more than 1 mm or 0.1 degree beyond its poses at the
+ticks around it:
+
+      Warning: effect 1 (a.csv) goes further between ticks than was checked, first at 1.010 s.
+
+That means that some axis is above both poses or below both, with the difference rounded to 0.001. The
+poses are the effect's own, at full strength, and its first or last row stands in for a tick outside its
+rows. There's no warning for less than that, or for a sudden move that stays between the two poses.
+
+The third is for a window whose `start_s` is more than a thousandth of a tick from any tick. Every start
+that's tried is then between ticks too. That softens the effect's corners, so it may fail if it starts on
+a tick, though every timing passes.
+
+      Warning: effect 1 (a.csv) has a window that begins between ticks, so no start on a tick was checked.
+
+## The fine print on ticks
+
+An effect's first or last row counts as on a tick if it's within a thousandth of a tick of it. For
+that, a time needs five decimals at up to 200 Hz, six at up to 2,000 Hz, and one more for each
+further factor of ten. If `start_s` is rounded too, give both one more decimal. Such a row gives the
+effect's pose at that tick, even at neutral.
+
+A first or last row that's within two thousandths of a tick of the row next to it could hide that row.
+If it's away from neutral, the effect is refused, whether or not the row is on a tick. If it's at neutral,
+it isn't moved onto a tick, and the cabin follows the straight line between the rows.
+
+A cue may have up to a million timings, and up to 100,000,000 ticks in each, counted as the report counts
+them. If any cue has more, the sheet is refused and nothing is checked, even with `--table`.
+
+[NOTES.md](NOTES.md) has the rules that must always hold, and the smaller ones that aren't given here.
 
 ## What's proved and what's tested
 
@@ -219,27 +274,50 @@ These are proved, whenever the files are accepted and the check finishes.
 - A step changes only the suggestions, and not whether a cue passes, its timings, its findings or its
   worst leg.
 
-The rest is only tested:
+**What's only tested**
 
-| What | How it's tested |
-|-|-|
-| The arithmetic: when an effect plays, its pose between rows, scaling by a strength, and a leg's length, speed, acceleration and share of a limit | Against a separate slow model on generated platforms and cues, and by cases worked out by hand |
-| That a first or last row within a thousandth of a tick is played at that tick | On generated rows and rates, and by hand |
-| Whether two effects make a handover, and the notes about jumps | Against a separate model on generated effects, by cutting generated effects into files, and by hand |
-| The rounding to 0.001 | By cases worked out by hand |
-| A finding's peak, and the order of findings | Against the model, and by hand |
-| Which leg is the worst in a tie | By hand |
-| That a timing plays as if its starts were written in the sheet, and which is the worst in a tie | Against a model that writes out each timing of a generated cue, and by hand |
-| How many starts a window has, and the limit of a million timings | By hand, and the starts on generated sheets too |
-| The time taken by a window in five minutes of turbulence | By a script, with a limit on CPU time |
-| The time taken by a window among thousands of short effects | By a script, against the same movement in one file |
-| The three warnings about what falls between ticks, and their order | On generated effects, and by hand |
-| The time taken by a cue with no window and thousands of effects or handovers, or many strengths to try | Against a quiet cue of the same length |
-| Reading the files, the report's text, `--table` and the exit codes | By running the whole program on generated files and comparing every line with the verdicts and readings, and by hand |
-| That `--step` reaches the search and changes no other line, and refusing a wrong one | By running the whole program on generated files with and without it, and by hand |
-| Refusing a mistake in a file | By hand, for each column of an effect and each limit, and for the other fields |
+- The arithmetic is compared with a separate slow model on generated platforms and cues, and with cases
+  that were worked out by hand. That covers when an effect plays, its pose between rows, scaling by a
+  strength, and a leg's length, speed, acceleration and share of a limit.
+- A finding's peak and the order of findings are also compared with that model, and with cases by hand.
+- The rounding to 0.001, and which leg is the worst in a tie, are tested by hand.
+- Generated rows and rates, and cases by hand, test that a first or last row within a thousandth of a tick
+  is played at that tick.
+- Whether two effects make a handover, and the notes about jumps, are compared with a separate model on
+  generated effects. They're also tested by cutting generated effects into files, and by hand.
+- A model that writes out each timing of a generated cue tests that a timing plays as if its starts were
+  in the sheet, and which timing is the worst in a tie. So do cases by hand.
+- How many starts a window has is tested by hand and on generated sheets, and the limit of a million
+  timings is tested by hand.
+- The three warnings and their order are tested on generated effects, and by hand.
+- Reading the files, the report's text, `--table` and the exit codes are tested by running the whole
+  program on generated files, and comparing every line with the verdicts and readings. They're tested by
+  hand too.
+- Runs on generated files, with `--step` and without, test that it reaches the search and changes no other
+  line. That and refusing a wrong step are also tested by hand.
+- Refusing a mistake in a file is tested by hand, for each column of an effect, each limit and the other
+  fields.
+- Scripts test the time taken. A window in five minutes of turbulence has a limit on CPU time, and one
+  among thousands of short effects is timed against the same movement in one file. A cue with no window
+  and thousands of effects or handovers, or many strengths to try, is timed against a quiet cue of the
+  same length.
 
 A file is refused at run time if a number is out of range, or if an effect has fewer than two rows or
 times that don't rise. Two more things are checked at run time, and not proved: that a failing cue has
 a worst leg, and that every timing's starts are in range. If one were false, the program would stop with
 a panic. No input is known to do that.
+
+## Working on the program
+
+Run `stet prove --thorough` to prove the claims, and `stet test --thorough --scripts` to run the tests.
+The owner's cases are in [src/cases/](src/cases), by subject, and the scripts in [test/](test) run the
+built program.
+
+No imports go in a circle. Each group of modules in [src/](src) rests only on those before it.
+
+1. `input`, `ticks`, `pose`, `sums` and `platform` hold numbers and geometry.
+2. `effect`, `layer`, `cue`, `handover`, `timings`, `dial` and `warnings` say what a cue plays. A *layer*
+   is one effect's part in a cue.
+3. `motion`, `excerpt`, `player`, `limit` and `passing` measure the legs, and say what it means to pass.
+4. `findings`, `strain`, `nearby`, `grade`, `survey`, `strength` and `verdict` judge a cue.
+5. `platform_file`, `sheet`, `files`, `report`, `tick_table` and `main` read the files and print.

@@ -5,9 +5,8 @@
 expect_exit 1 "$PROGRAM" "$example/platform.json" "$example/cues.json"
 expect_text out 'FAIL Rough landing'
 
-# The report ends exactly as README.md shows it.
-sed -n '/^    FAIL Rough landing/,/cues passed/{s/^    //;p;}' "$example/../README.md" > shown
-sed -n '/^FAIL Rough landing/,$p' out | diff shown -
+# The report is exactly as README.md shows it.
+sed -n '/^    PASS Turbulence/,/cues passed/{s/^    //;p;}' "$example/../README.md" | diff - out
 
 expect_exit 1 "$PROGRAM" "$example/platform.json" "$example/cues.json" --step 5
 sed -n '/^## Strengths in steps/,/^## An effect/s/^    \(  Passes\)/\1/p' "$example/../README.md" > shown

@@ -1,7 +1,10 @@
 // Cases about a leg's readings and its limits.
+import math { pi }
 import server/scenarios { CommandResult, run_command, write_file }
 import ../fixtures { upright_platform_json }
-import ./common { example_platform_json, table_header, with_case, with_upright_platform }
+import ./common {
+  example_platform_json, table_header, with_case, with_example_platform, with_upright_platform,
+}
 
 test "a leg's own limits replace the shared ones, unless they're null" with scenarios {
   platform = upright_platform_json
@@ -94,5 +97,20 @@ test "the table has all six axes, about a pivot that's off center" with scenario
     write_file("turn.csv", "yaw_deg,time_s\n0,0\n-6,0.08\n0,0.16\n")
     expect run_command("platform.json cues.json --table 'Six axes'")
       == CommandResult { stdout: expected }
+  })
+}
+
+test "at 1,000 Hz a gentle swell fails from rounding at three decimals, and passes at six"
+    with scenarios {
+  (decimals, exit_code) = each((3, 1), (6, 0))
+  var csv = "time_s,heave_mm,roll_deg\n"
+  for tick in 0..=2000 {
+    size = (pi * F64(tick) / 2000.0).sin().powi(2)
+    csv.add("{F64(tick) / 1000.0},{(20.0 * size).to_fixed(decimals)},{size.to_fixed(decimals)}\n")
+  }
+
+  with_example_platform(1000, `{"name": "Swell", "effects": [{"file": "swell.csv"}]}`, () => {
+    write_file("swell.csv", csv)
+    expect run_command("platform.json cues.json").exit_code == exit_code
   })
 }
