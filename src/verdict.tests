@@ -1,6 +1,6 @@
-// Compares whole verdicts with a slow model, which is written from the spec and NOTES.md. The model
-// counts time in whole numbers, turns joints with a library's quaternions, keeps every reading and
-// reruns every strength, and calls none of the program's code.
+// Compares whole verdicts with a slow model, which is written from SPEC.md, README.md and NOTES.md.
+// The model counts time in whole numbers, turns joints with a library's quaternions, keeps every
+// reading and reruns every strength, and calls none of the program's code.
 import vectors { vec3 }
 import extra/space
 import ./layer { Percent }
