@@ -101,6 +101,8 @@ fn watch_cue(platform: Platform, cue: Cue) -> List<Watch> {
   for tick in 0..cue.tick_count(platform.tick_hz) {
     invariant has_each_watch_once(watches)
     invariant every watch in watches { watch.ticks_seen == tick }
+
+    // So far, each watch's findings cover just its failing ticks.
     invariant every watch in watches {
       every seen in 0..watch.ticks_seen {
         watch.covers(seen) == is_failing(platform, cue, watch.leg, watch.limit, seen)

@@ -160,8 +160,6 @@ fn grade_ticks(platform: Platform, cue: Cue, ticks: Set<Int>) -> Grade {
   var grade = at_rest, player = Player(platform, cue)
   for tick in ticks {
     next = grade_tick(edit player, neutral_lengths, tick)
-    prove next.fails == not tick_passes(platform, cue, tick)
-    prove next.share == strain.largest_share_at(platform, cue, tick)
     grade = grade.combined(next)
   }
 

@@ -147,10 +147,6 @@ proof fn same_length(index: Index, whole: Cue, excerpt: Excerpt, tick_count: Int
 
   claim tick_count == whole.tick_count(hz)
 
-  prove every at, position in excerpt.kept {
-    excerpt.cue.layers[at].last_tick(hz) == whole.layers[position].last_tick(hz)
-  }
-
   prove every position in excerpt.kept { whole.layers[position].last_tick(hz) + 3 <= tick_count }
 }
 

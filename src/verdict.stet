@@ -80,8 +80,9 @@ pub fn check(platform: Platform, cue: Cue, step: Step = 1) -> Verdict {
   // The worst timing fails if any does, so its findings decide for them all.
   prove if found.first() is some(first) { not tick_passes(platform, shown, first.first_tick) }
 
-  // So it has no findings exactly when every timing passes.
   prove found.is_empty() == timing_passes(platform, cue, worst_timing)
+
+  // So it has no findings exactly when every timing passes.
   prove found.is_empty()
     == every timing in 0..timings.count_spec(cue.windows) { timing_passes(platform, cue, timing) }
 
